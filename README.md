@@ -1,0 +1,2 @@
+# stretches
+Compares the labeled ranges that a program found with a hand-checked reference.
