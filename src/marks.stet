@@ -7,6 +7,11 @@ pub fn Mark.length(self) -> i128 { i128(@end) - @start }
 
 pub fn overlap(a: Mark, b: Mark) -> i128 { max(i128(min(a.end, b.end)) - max(a.start, b.start), 0) }
 
+// How far each edge of a prediction is after the reference's. It's negative if the edge is early.
+pub fn shifts(reference: Mark, prediction: Mark) -> (i128, i128) {
+  (i128(prediction.start) - reference.start, i128(prediction.end) - reference.end)
+}
+
 // The references or the predictions. `marks` is in the caller's order, and `order` has their
 // indexes by position. Whatever can meet a tie goes through `order`, so that no result depends on
 // how the caller listed the ranges.

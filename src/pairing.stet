@@ -1,0 +1,74 @@
+// Pairs references with predictions, one to one, for the greatest total overlap.
+import ./assignment
+import ./marks { Mark, Side, overlap, shifts }
+import ./weight { Weight }
+
+// How a prediction compares with the reference that it's paired with.
+pub type Fit = correct | loose_edges | wrong_label | wrong_label_and_edges
+
+table fit_for(has_same_label: Bool, has_close_edges: Bool) -> Fit {
+  true  | true  => :correct
+  true  | false => :loose_edges
+  false | true  => :wrong_label
+  false | false => :wrong_label_and_edges
+}
+
+pub fn fit(reference: Mark, prediction: Mark, tolerance: Int) -> Fit {
+  (start, end) = shifts(reference, prediction)
+  fit_for(reference.label == prediction.label, start.abs() <= tolerance and end.abs() <= tolerance)
+}
+
+// For each mark of a side, the index of its partner on the other side.
+pub data Pairing { of_references: List<Size?>, of_predictions: List<Size?> }
+
+pub fn pair(references: Side, predictions: Side, tolerance: Int) -> Pairing {
+  options = references.neighbors(predictions)
+  order = placing_order(references, predictions, options)
+  solved = assignment.solve(order, options, predictions.marks.size, (row, column) => {
+    weigh(references.marks[row], predictions.marks[column], tolerance)
+  })
+
+  Pairing { of_references: solved.column_of, of_predictions: solved.row_of }
+}
+
+fn weigh(reference: Mark, prediction: Mark, tolerance: Int) -> Weight {
+  (start, end) = shifts(reference, prediction)
+  Weight {
+    overlap: overlap(reference, prediction),
+    correct: Int(fit(reference, prediction, tolerance) == :correct),
+    same_label: Int(reference.label == prediction.label),
+    closeness: -start.abs() - end.abs(),
+  }
+}
+
+// The order in which the solver takes the references. Each cluster of overlapping marks is ordered
+// by itself, so that how a tie falls doesn't depend on the rest of the document.
+fn placing_order(references: Side, predictions: Side, options: [List<Size>]) -> List<Size> {
+  var order = List<Size>(), cluster = List<Size>(), cluster_end = Int.min_value()
+  for index in references.order {
+    if options[index].is_empty() { continue }
+    mark = references.marks[index]
+    if mark.start >= cluster_end {
+      interleave(cluster, edit order)
+      cluster.clear()
+    }
+
+    cluster.push(index)
+    cluster_end = max(cluster_end, mark.end)
+    for other in options[index] { cluster_end = max(cluster_end, predictions.marks[other].end) }
+  }
+
+  interleave(cluster, edit order)
+  order
+}
+
+// Adds every second item, then every second one that's left, and so on. Unbroken speech is one long
+// chain of overlaps, and from left to right each search could run back to its start. This way short
+// chains are joined into longer ones, which takes n log n steps.
+fn interleave(items: [Size], edit order: List<Size>) {
+  var step = 1
+  while step <= items.size {
+    for at in step - 1..items.size by 2 * step { order.push(items[at]) }
+    step *= 2
+  }
+}

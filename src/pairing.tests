@@ -1,0 +1,47 @@
+fn side(ranges: [(Int, Int, Str)]) -> Side {
+  Side(ranges.map(((start, end, label)) => Mark { start, end, label }))
+}
+
+fn partners(references: [(Int, Int, Str)], predictions: [(Int, Int, Str)]) -> List<Size?> {
+  pair(side(references), side(predictions), 0).of_references
+}
+
+test "taking the largest overlap first would lose" {
+  expect partners([(0, 10, "a"), (10, 20, "a")], [(0, 4, "a"), (4, 15, "a")]) == [0, 1]
+}
+
+test "more overlap beats the right label" {
+  expect partners([(0, 10, "a")], [(0, 4, "a"), (4, 10, "b")]) == [1]
+}
+
+test "a tie in overlap goes to the right label, and then to the closer edges" {
+  expect partners([(0, 10, "b")], [(0, 10, "a"), (0, 30, "b")]) == [1]
+  expect partners([(5, 10, "a")], [(0, 10, "a"), (5, 12, "a")]) == [1]
+}
+
+test "a tie in overlap goes to a correct pair before closer edges" {
+  predictions = side([(10, 23, "a"), (8, 22, "a")])
+  expect pair(side([(10, 20, "a")]), predictions, 2).of_references == [1]
+}
+
+test "ranges that only touch aren't paired" {
+  expect partners([(0, 1, "a")], [(1, 2, "a")]) == [none]
+}
+
+test "each edge may be off by the tolerance, and no more" {
+  reference = Mark { start: 10, end: 20, label: "a" }
+  start = each(-3..=3)
+  end = each(-3..=3)
+  is_close = start.abs() < 3 and end.abs() < 3
+  same = Mark { start: 10 + start, end: 20 + end, label: "a" }
+  other = Mark { ..same, label: "A" }
+  expect fit(reference, same, 2) == if is_close { :correct } else { :loose_edges }
+  expect fit(reference, other, 2) == if is_close { :wrong_label } else { :wrong_label_and_edges }
+}
+
+test "interleaving keeps every item" {
+  items = List<Size>.filled_by(each(0..20), i => i)
+  var order = List<Size>()
+  interleave(items, edit order)
+  expect order.sorted() == items
+}
