@@ -3,10 +3,12 @@
 
 pub module
 
+import ./src/ignored { Ignored }
 import ./src/marks { Mark, Side }
 import ./src/outcomes
 import ./src/pairing
 
+pub type Region = ignored.Region
 pub type Fit = pairing.Fit
 pub type ReferenceOutcome = outcomes.ReferenceOutcome
 pub type PredictionOutcome = outcomes.PredictionOutcome
@@ -16,7 +18,11 @@ pub type PredictionOutcome = outcomes.PredictionOutcome
 pub data Span { start: Int, end: Int, label: Text }
 
 // Each index is the range's position in the list that it was passed in.
-pub type InvalidInput = negative_tolerance | bad_reference(Size) | bad_prediction(Size)
+pub type InvalidInput =
+  | negative_tolerance
+  | bad_reference(Size)
+  | bad_prediction(Size)
+  | bad_region(Size)
 
 pub InvalidInput is Shown {
   fn text(self) -> Text {
@@ -24,6 +30,7 @@ pub InvalidInput is Shown {
       :negative_tolerance => "the tolerance is negative"
       :bad_reference(index) => "the reference at index {index} doesn't end after it starts"
       :bad_prediction(index) => "the prediction at index {index} doesn't end after it starts"
+      :bad_region(index) => "the ignored region at index {index} ends before it starts"
     }
   }
 }
@@ -32,17 +39,24 @@ pub InvalidInput is Shown {
 pub data Report { references: List<ReferenceOutcome>, predictions: List<PredictionOutcome> }
 
 // Compares one document's predictions with its references. The ranges may be in any order, and may
-// overlap. An edge counts as right if it's no more than `tolerance` from the reference's.
-pub fn compare(references: [Span], predictions: [Span], tolerance: Int = 0) -> Report
-    fails InvalidInput {
+// overlap. An edge counts as right if it's no more than `tolerance` from the reference's. The parts
+// of ranges that are inside the regions in `ignore` aren't scored.
+pub fn compare(
+  references: [Span],
+  predictions: [Span],
+  tolerance: Int = 0,
+  ignore: [Region] = [],
+) -> Report fails InvalidInput {
   if tolerance < 0 { fail :negative_tolerance }
 
   // A span with no length overlaps nothing, so even a perfect prediction of it would be an error.
   if references.find_where(has_no_length) is some(index) { fail :bad_reference(index) }
   if predictions.find_where(has_no_length) is some(index) { fail :bad_prediction(index) }
+  if ignore.find_where(is_backward) is some(index) { fail :bad_region(index) }
 
-  expected = side_of(references)
-  found = side_of(predictions)
+  regions = Ignored(ignore)
+  expected = side_of(references, regions, tolerance)
+  found = side_of(predictions, regions, tolerance)
   pairs = pairing.pair(expected, found, tolerance)
   Report {
     references: outcomes.of_references(expected, found, pairs, tolerance),
@@ -52,6 +66,13 @@ pub fn compare(references: [Span], predictions: [Span], tolerance: Int = 0) -> R
 
 fn has_no_length(span: Span) -> Bool { span.end <= span.start }
 
-fn side_of(spans: [Span]) -> Side {
-  Side(spans.map(span => Mark { start: span.start, end: span.end, label: span.label }))
+fn is_backward(region: Region) -> Bool { region.end < region.start }
+
+fn side_of(spans: [Span], regions: Ignored, tolerance: Int) -> Side {
+  Side(spans.map(span => Mark {
+    start: regions.closed_up(span.start),
+    end: regions.closed_up(span.end),
+    label: span.label,
+    is_excusable: regions.nearly_covers(span.start, span.end, tolerance),
+  }))
 }

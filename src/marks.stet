@@ -1,7 +1,9 @@
 // Ranges in the form that's compared, and a sweep that finds which of them overlap.
 
 // Covers start..end. Any Int is a position, so lengths and distances are i128s.
-pub data Mark { start: Int, end: Int, label: Str }
+// A range that's wholly ignored has no length here. `is_excusable` says that one is ignored if it
+// finds no partner.
+pub data Mark { start: Int, end: Int, label: Str, is_excusable: Bool = false }
 
 pub fn Mark.length(self) -> i128 { i128(@end) - @start }
 
@@ -19,7 +21,11 @@ pub type Side { pub readonly marks: List<Mark>, pub readonly order: List<Size> }
 
 pub fn Side.new(take marks: List<Mark>) -> Side {
   var order = List<Size>.filled_by(marks.size, index => index)
-  order.sort_by(index => (marks[index].start, marks[index].end, marks[index].label))
+  order.sort_by(index => {
+    mark = marks[index]
+    (mark.start, mark.end, mark.label, mark.is_excusable)
+  })
+
   Side { marks, order }
 }
 

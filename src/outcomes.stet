@@ -7,12 +7,14 @@ pub type ReferenceOutcome =
   | paired(Size, Fit)
   | merged(Size)  // That prediction belongs to another reference, and ran on over this one.
   | missed
+  | ignored
 
 // What became of a predicted range. Each number is an index into the references.
 pub type PredictionOutcome =
   | paired(Size, Fit)
   | split(Size)  // This is an extra piece of that reference, which has another prediction.
   | invented
+  | ignored
 
 pub fn of_references(
   references: Side,
@@ -27,6 +29,7 @@ pub fn of_references(
       return :paired(partner, fit(mark, predictions.marks[partner], tolerance))
     }
 
+    if mark.is_excusable { return :ignored }
     other = absorber(mark, neighbors[index], tolerance, each => {
       (predictions.marks[each], partner_of(each, pairs.of_predictions, references))
     })
@@ -48,6 +51,7 @@ pub fn of_predictions(
       return :paired(partner, fit(references.marks[partner], mark, tolerance))
     }
 
+    if mark.is_excusable { return :ignored }
     other = absorber(mark, neighbors[index], tolerance, each => {
       (references.marks[each], partner_of(each, pairs.of_references, predictions))
     })

@@ -1,0 +1,43 @@
+import stretches { Region, compare }
+import ./helpers { span }
+
+const middle = [Region { start: 10, end: 20 }]
+
+test "ranges inside an ignored region aren't paired, even if they agree" {
+  report = compare([span(10, 20), span(12, 14)], [span(10, 20)], ignore: middle)
+  expect report.references == [:ignored, :ignored] and report.predictions == [:ignored]
+}
+
+test "regions that touch or overlap act as one" {
+  ignore = [Region { start: 5, end: 9 }, Region { start: 0, end: 5 }, Region { start: 7, end: 12 }]
+  expect compare([], [span(1, 12)], ignore: ignore).predictions == [:ignored]
+}
+
+test "only the part of a range that's outside the regions is judged" {
+  expect compare([span(0, 10)], [span(0, 18)], ignore: middle).references == [:paired(0, :correct)]
+  expect compare([span(0, 10)], [span(0, 21)], 1, middle).references == [:paired(0, :correct)]
+  expect compare([span(0, 10)], [span(0, 22)], 1, middle).references == [:paired(0, :loose_edges)]
+}
+
+test "overlap inside an ignored region doesn't choose the pair" {
+  report = compare([span(0, 22)], [span(0, 5), span(9, 22)], ignore: middle)
+  expect report.predictions == [:paired(0, :loose_edges), :split(0)]
+}
+
+test "a leftover is excused if it sticks out by no more than the tolerance" {
+  ranges = [span(9, 21), span(8, 20), span(10, 22), span(9, 10)]
+  expect compare([], ranges, 1, middle).predictions == [:ignored, :invented, :invented, :invented]
+  expect compare(ranges, [], 1, middle).references == [:ignored, :missed, :missed, :missed]
+}
+
+test "order doesn't choose between candidates that differ only in what's ignored" {
+  (long, short) = (span(9, 15), span(9, 10))
+  expect compare([short], [long, short], 1, middle).predictions == [:ignored, :paired(0, :correct)]
+  expect compare([short], [short, long], 1, middle).predictions == [:paired(0, :correct), :ignored]
+}
+
+test "an empty region ignores nothing, and a backward one is refused" {
+  empty = Region { start: 5, end: 5 }
+  expect compare([], [span(4, 6)], 1, [empty]).predictions == [:invented]
+  expect compare([], [], ignore: [empty, Region { start: 5, end: 4 }]) fails :bad_region(1)
+}
