@@ -3,15 +3,20 @@
 
 pub module
 
+import ./src/counts
 import ./src/ignored { Ignored }
 import ./src/marks { Mark, Side }
 import ./src/outcomes
 import ./src/pairing
+import ./src/tally
 
 pub type Region = ignored.Region
 pub type Fit = pairing.Fit
 pub type ReferenceOutcome = outcomes.ReferenceOutcome
 pub type PredictionOutcome = outcomes.PredictionOutcome
+pub type Tally = tally.Tally
+pub type Counts = counts.Counts
+pub type Score = counts.Score
 
 // A labeled range, from `start` up to but not including `end`. The unit is the caller's, such as
 // bytes, tokens, samples or milliseconds.
@@ -36,7 +41,11 @@ pub InvalidInput is Shown {
 }
 
 // The result for one document. Each list has an outcome for each range, in the caller's order.
-pub data Report { references: List<ReferenceOutcome>, predictions: List<PredictionOutcome> }
+pub data Report {
+  references: List<ReferenceOutcome>,
+  predictions: List<PredictionOutcome>,
+  tally: Tally,
+}
 
 // Compares one document's predictions with its references. The ranges may be in any order, and may
 // overlap. An edge counts as right if it's no more than `tolerance` from the reference's. The parts
@@ -58,10 +67,10 @@ pub fn compare(
   expected = side_of(references, regions, tolerance)
   found = side_of(predictions, regions, tolerance)
   pairs = pairing.pair(expected, found, tolerance)
-  Report {
-    references: outcomes.of_references(expected, found, pairs, tolerance),
-    predictions: outcomes.of_predictions(expected, found, pairs, tolerance),
-  }
+  of_references = outcomes.of_references(expected, found, pairs, tolerance)
+  of_predictions = outcomes.of_predictions(expected, found, pairs, tolerance)
+  summed = tally.of_document(of_references, of_predictions)
+  Report { references: of_references, predictions: of_predictions, tally: summed }
 }
 
 fn has_no_length(span: Span) -> Bool { span.end <= span.start }
