@@ -17,6 +17,7 @@ pub type PredictionOutcome = outcomes.PredictionOutcome
 pub type Tally = tally.Tally
 pub type Counts = counts.Counts
 pub type Score = counts.Score
+pub type Confusion = tally.Confusion
 
 // A labeled range, from `start` up to but not including `end`. The unit is the caller's, such as
 // bytes, tokens, samples or milliseconds.
@@ -69,7 +70,7 @@ pub fn compare(
   pairs = pairing.pair(expected, found, tolerance)
   of_references = outcomes.of_references(expected, found, pairs, tolerance)
   of_predictions = outcomes.of_predictions(expected, found, pairs, tolerance)
-  summed = tally.of_document(of_references, of_predictions)
+  summed = tally.of_document(expected.marks, found.marks, of_references, of_predictions)
   Report { references: of_references, predictions: of_predictions, tally: summed }
 }
 
