@@ -4,6 +4,7 @@
 pub module
 
 import ./src/counts
+import ./src/habits
 import ./src/ignored { Ignored }
 import ./src/marks { Mark, Side }
 import ./src/outcomes
@@ -18,6 +19,8 @@ pub type Tally = tally.Tally
 pub type Counts = counts.Counts
 pub type Score = counts.Score
 pub type Confusion = tally.Confusion
+pub type Shifts = habits.Shifts
+pub type Habit = habits.Habit
 
 // A labeled range, from `start` up to but not including `end`. The unit is the caller's, such as
 // bytes, tokens, samples or milliseconds.

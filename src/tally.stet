@@ -1,11 +1,16 @@
 // The results of any number of documents. A Tally holds only counts and sums, so adding two gives
 // what one long document would have.
 import ./counts { Counts, Score }
-import ./marks { Mark }
+import ./habits { Shifts }
+import ./marks { Mark, shifts }
 import ./outcomes { PredictionOutcome, ReferenceOutcome }
 
 pub type Tally {
   pub readonly counts: Counts = Counts {},
+
+  // The edges of the pairs that have the right label, and aren't part of a split or a merge.
+  pub readonly starts: Shifts = Shifts {},
+  pub readonly ends: Shifts = Shifts {},
 
   // The pairs with a wrong label, by the reference's label and then the prediction's.
   confused: Map<(Text, Text), Int> = Map(),
@@ -26,10 +31,25 @@ pub fn of_document(
   of_predictions: [PredictionOutcome],
 ) -> Tally {
   var tally = Tally { counts: counts.of_outcomes(of_references, of_predictions) }
+
+  // The edge where a range was split or merged would pass for a very early or late one.
+  var split_references = Set<Size>(), merging_predictions = Set<Size>()
+  for outcome in of_predictions {
+    if outcome is :split(reference) { split_references.add(reference) }
+  }
+
+  for outcome in of_references {
+    if outcome is :merged(prediction) { merging_predictions.add(prediction) }
+  }
+
   for index, outcome in of_references {
     :paired(partner, fit) = outcome else continue
     if fit is :wrong_label | :wrong_label_and_edges {
       tally.confused.increment((references[index].label, predictions[partner].label))
+    } else if not split_references.has(index) and not merging_predictions.has(partner) {
+      (start, end) = shifts(references[index], predictions[partner])
+      tally.starts.record(start)
+      tally.ends.record(end)
     }
   }
 
@@ -39,6 +59,8 @@ pub fn of_document(
 // Adds another document's tally, or another total.
 pub fn Tally.add(edit self, other: Tally) {
   @counts = @counts.plus(other.counts)
+  @starts = @starts.plus(other.starts)
+  @ends = @ends.plus(other.ends)
   for labels, count in other.confused { @confused.get_or_insert(labels, 0) += count }
 }
 
