@@ -1,0 +1,291 @@
+// Compares the package with a plain version, which treats a range as a list of units and tries
+// every pairing. It calls nothing of the package's.
+import random
+import stretches { Fit, Region, Report, Shifts, Span, compare }
+
+const page_size = 24
+
+data Document {
+  references: List<Span>,
+  predictions: List<Span>,
+  tolerance: Int,
+  ignore: List<Region>,
+}
+
+// Small and crowded, so that nesting, repeats and ties are common.
+fn random_document(edit rng: random.Rng) -> Document {
+  width = 2 + rng.below(15)
+  Document {
+    references: random_spans(edit rng, rng.below(6), width),
+    predictions: random_spans(edit rng, rng.below(6), width),
+    tolerance: rng.below(3),
+    ignore: random_spans(edit rng, rng.below(3), width).map(span => {
+      Region { start: span.start, end: (span.start + span.end) / 2 }
+    }),
+  }
+}
+
+fn random_spans(edit rng: random.Rng, count: Int, width: Int) -> List<Span> {
+  List.filled_by(count, _ => {
+    start = rng.below(width)
+    Span { start, end: start + 1 + rng.below(8), label: if rng.below(3) == 0 { "b" } else { "a" } }
+  })
+}
+
+fn for_documents(seed: u64, check: fn(Document, edit random.Rng)) {
+  var rng = random.new(seed)
+  for _ in 0..20 {
+    document = random_document(edit rng)
+    check(document, edit rng)
+  }
+}
+
+fn Document.report(self) -> Report {
+  compare(@references, @predictions, @tolerance, @ignore) catch e { panic("{e}") }
+}
+
+fn Document.is_ignored(self, unit: Int) -> Bool {
+  @ignore.any(each => each.start <= unit < each.end)
+}
+
+fn Document.units(self, start: Int, end: Int) -> List<Int> {
+  List
+    .filled_by(page_size, unit => unit)
+    .filter(unit => start <= unit < end and not @is_ignored(unit))
+}
+
+fn Document.common(self, a: Span, b: Span) -> List<Int> {
+  @units(a.start, a.end).filter(unit => b.start <= unit < b.end)
+}
+
+fn Document.shift(self, from: Int, to: Int) -> Int { @units(from, to).size - @units(to, from).size }
+
+fn Document.fit(self, reference: Span, prediction: Span) -> Fit {
+  worst = max(
+    @shift(reference.start, prediction.start).abs(),
+    @shift(reference.end, prediction.end).abs(),
+  )
+  if reference.label == prediction.label {
+    if worst <= @tolerance { :correct } else { :loose_edges }
+  } else if worst <= @tolerance {
+    :wrong_label
+  } else {
+    :wrong_label_and_edges
+  }
+}
+
+// Overlap, correct pairs and pairs with the right label, in order of importance.
+type Worth = (Int, Int, Int)
+
+fn Document.worth(self, reference: Span, prediction: Span) -> Worth {
+  is_correct = @fit(reference, prediction) == :correct
+  (@common(reference, prediction).size, Int(is_correct), Int(reference.label == prediction.label))
+}
+
+fn plus(a: Worth, b: Worth) -> Worth { (a.0 + b.0, a.1 + b.1, a.2 + b.2) }
+
+fn best_worth(rows: [List<Worth>], used: [Int]) -> Worth {
+  row = rows.first() else return (0, 0, 0)
+  var best = best_worth(rows[1..], used)
+  for column, worth in row {
+    if worth.0 == 0 or used.has(column) { continue }
+    total = plus(worth, best_worth(rows[1..], used + [column]))
+    if total > best { best = total }
+  }
+
+  best
+}
+
+data Pair { reference: Span, prediction: Span, fit: Fit, at: (Int, Int) }
+
+fn Document.pairs(self, report: Report) -> List<Pair> {
+  var pairs = List<Pair>()
+  for i, outcome in report.references {
+    :paired(j, fit) = outcome else continue
+    pairs.push(Pair { reference: @references[i], prediction: @predictions[j], fit, at: (i, j) })
+  }
+
+  pairs
+}
+
+test "the pairs are one to one, rightly judged, and as good as any others" (seed: u64) {
+  for_documents(seed, (document, edit _) => {
+    report = document.report()
+    pairs = document.pairs(report)
+    var total = (0, 0, 0)
+    for pair in pairs {
+      expect report.predictions[pair.at.1] == :paired(pair.at.0, pair.fit)
+      expect pair.fit == document.fit(pair.reference, pair.prediction)
+      expect not document.common(pair.reference, pair.prediction).is_empty()
+      total = plus(total, document.worth(pair.reference, pair.prediction))
+    }
+
+    expect report.predictions.count(each => each is :paired(_, _)) == pairs.size
+    worths = document.references.map(a => document.predictions.map(b => document.worth(a, b)))
+    expect total == best_worth(worths, [])
+  })
+}
+
+fn Document.is_excused(self, span: Span) -> Bool {
+  for from in span.start..min(span.start + @tolerance + 1, span.end) {
+    var to = from
+    while @is_ignored(to) { to += 1 }
+    if to > from and to + @tolerance >= span.end { return true }
+  }
+
+  false
+}
+
+// How much of a leftover a range took in beyond its partner, or 0 if that's only a graze.
+fn Document.taken_in(self, leftover: Span, taker: Span, partner: Span) -> Int {
+  count = @common(leftover, taker).count(unit => not (partner.start <= unit < partner.end))
+  if count > @tolerance or count == @units(leftover.start, leftover.end).size { count } else { 0 }
+}
+
+test "each leftover is in the right category" (seed: u64) {
+  for_documents(seed, (document, edit _) => {
+    report = document.report()
+    pairs = document.pairs(report)
+    for i, span in document.references {
+      if report.references[i] is :paired(_, _) { continue }
+      amounts = pairs.map(pair => document.taken_in(span, pair.prediction, pair.reference))
+      most = amounts.max() else 0
+      if document.is_excused(span) {
+        expect report.references[i] == :ignored
+      } else if most == 0 {
+        expect report.references[i] == :missed
+      } else {
+        expect report.references[i] is :merged(j)
+          and pairs.find_where(pair => pair.at.1 == j) is some(k)
+          and amounts[k] == most
+      }
+    }
+
+    for j, span in document.predictions {
+      if report.predictions[j] is :paired(_, _) { continue }
+      amounts = pairs.map(pair => document.taken_in(span, pair.reference, pair.prediction))
+      most = amounts.max() else 0
+      if document.is_excused(span) {
+        expect report.predictions[j] == :ignored
+      } else if most == 0 {
+        expect report.predictions[j] == :invented
+      } else {
+        expect report.predictions[j] is :split(i)
+          and pairs.find_where(pair => pair.at.0 == i) is some(k)
+          and amounts[k] == most
+      }
+    }
+  })
+}
+
+fn shifts_of(amounts: [Int]) -> Shifts {
+  Shifts {
+    early: amounts.count(amount => amount < 0),
+    exact: amounts.count(amount => amount == 0),
+    late: amounts.count(amount => amount > 0),
+    total: amounts.sum(),
+  }
+}
+
+test "the edges and confusions are those of the pairs" (seed: u64) {
+  for_documents(seed, (document, edit _) => {
+    report = document.report()
+    pairs = document.pairs(report)
+    clean = pairs.filter(pair => {
+      pair.reference.label == pair.prediction.label
+        and not report.predictions.has(:split(pair.at.0))
+        and not report.references.has(:merged(pair.at.1))
+    })
+
+    starts = clean.map(pair => document.shift(pair.reference.start, pair.prediction.start))
+    ends = clean.map(pair => document.shift(pair.reference.end, pair.prediction.end))
+    expect report.tally.starts == shifts_of(starts) and report.tally.ends == shifts_of(ends)
+    for (from, to) in [("a", "b"), ("b", "a")] {
+      rows = report.tally.confusions().filter(row => row.reference == from and row.prediction == to)
+      expect rows.sum(row => row.count)
+        == pairs.count(pair => pair.reference.label == from and pair.prediction.label == to)
+    }
+  })
+}
+
+// The rest are laws, which need no plain version.
+
+test "the order of the input doesn't matter" (seed: u64) {
+  for_documents(seed, (document, edit rng) => {
+    var shuffled = copy document
+    rng.shuffle(edit shuffled.references)
+    rng.shuffle(edit shuffled.predictions)
+    rng.shuffle(edit shuffled.ignore)
+    expect shuffled.report().tally == document.report().tally
+  })
+}
+
+fn moved(spans: [Span]) -> List<Span> {
+  spans.map(span => Span { ..span, start: span.start - 100, end: span.end - 100 })
+}
+
+test "two documents add up to what they give when they're joined" (seed: u64) {
+  for_documents(seed, (document, edit rng) => {
+    other = Document { ..random_document(edit rng), tolerance: document.tolerance }
+    joined = Document {
+      references: document.references + moved(other.references),
+      predictions: document.predictions + moved(other.predictions),
+      tolerance: document.tolerance,
+      ignore: document.ignore
+        + other.ignore.map(each => Region { start: each.start - 100, end: each.end - 100 }),
+    }
+
+    var total = document.report().tally
+    total.add(other.report().tally)
+    expect total == joined.report().tally
+  })
+}
+
+test "marking an ignored region changes nothing but the count of what's ignored" (seed: u64) {
+  for_documents(seed, (document, edit _) => {
+    extra = document.ignore
+      .filter(each => each.start < each.end)
+      .map(each => Span { start: each.start, end: each.end, label: "a" })
+
+    before = document.report()
+    after = Document {
+      ..document,
+      references: document.references + extra,
+      predictions: document.predictions + extra,
+    }.report()
+
+    expect after.references == before.references + List.filled(extra.size, :ignored)
+    expect after.predictions == before.predictions + List.filled(extra.size, :ignored)
+    expect after.tally.strict() == before.tally.strict()
+    expect after.tally.lenient() == before.tally.lenient()
+  })
+}
+
+test "with no tolerance, strict hits are the ranges that are in both lists" (seed: u64) {
+  for_documents(seed, (document, edit _) => {
+    var unused = copy document.predictions
+    for span in document.references {
+      if unused.find(span) is some(at) { _ = unused.remove(at) }
+    }
+
+    hits = Document { ..document, tolerance: 0, ignore: [] }.report().tally.strict().hits
+    expect hits == document.predictions.size - unused.size
+  })
+}
+
+test "a copy of the reference is perfect" (seed: u64) {
+  for_documents(seed, (document, edit _) => {
+    strict = Document { ..document, predictions: document.references }.report().tally.strict()
+    expect strict.hits == strict.references and strict.hits == strict.predictions
+  })
+}
+
+test "each lenient score is between the strict one and 1" (seed: u64) {
+  for_documents(seed, (document, edit _) => {
+    tally = document.report().tally
+    (strict, lenient) = (tally.strict(), tally.lenient())
+    expect 0.0 <= (strict.precision() else 0.0) <= (lenient.precision() else 0.0) <= 1.0
+    expect 0.0 <= (strict.recall() else 0.0) <= (lenient.recall() else 0.0) <= 1.0
+    expect 0.0 <= (strict.f1() else 0.0) <= (lenient.f1() else 0.0) <= 1.0
+  })
+}
