@@ -9,6 +9,7 @@ import ./src/ignored { Ignored }
 import ./src/marks { Mark, Side }
 import ./src/outcomes
 import ./src/pairing
+import ./src/summary as tables
 import ./src/tally
 
 pub type Region = ignored.Region
@@ -76,6 +77,9 @@ pub fn compare(
   summed = tally.of_document(expected.marks, found.marks, of_references, of_predictions)
   Report { references: of_references, predictions: of_predictions, tally: summed }
 }
+
+// The scores, categories, edges and confused labels, as plain-text tables.
+pub fn summary(total: Tally) -> Text { tables.of(total) }
 
 fn has_no_length(span: Span) -> Bool { span.end <= span.start }
 

@@ -1,0 +1,71 @@
+// A Tally as text for a person to read.
+import unicode
+import ./counts { Counts, Score }
+import ./habits { Shifts }
+import ./tally { Confusion, Tally }
+
+pub fn of(tally: Tally) -> Text {
+  var tables: List<Text> = [scores_table(tally), categories_table(tally.counts), edges_table(tally)]
+  confusions = tally.confusions()
+  if not confusions.is_empty() { tables.push(confusions_table(confusions)) }
+  tables.map(each => each.trim_end()).join("\n\n")
+}
+
+fn scores_table(tally: Tally) -> Text {
+  unicode.format_table(
+    [
+      ["Scoring", "Precision", "Recall", "F1"],
+      score_row("strict", tally.strict()),
+      score_row("lenient", tally.lenient()),
+    ],
+    [:left, :right, :right, :right],
+  )
+}
+
+fn score_row(name: Str, score: Score) -> List<Text> {
+  [name, number(score.precision(), 3), number(score.recall(), 3), number(score.f1(), 3)]
+}
+
+fn categories_table(counts: Counts) -> Text {
+  unicode.format_table(
+    [
+      ["Category", "References", "Predictions"],
+      pairs_row("correct", counts.correct),
+      pairs_row("loose edges", counts.loose_edges),
+      pairs_row("wrong label", counts.wrong_label),
+      pairs_row("wrong label and edges", counts.wrong_label_and_edges),
+      ["merged", "{counts.merged}"],
+      ["missed", "{counts.missed}"],
+      ["split", "", "{counts.split}"],
+      ["invented", "", "{counts.invented}"],
+      ["ignored", "{counts.ignored_references}", "{counts.ignored_predictions}"],
+    ],
+    [:left, :right, :right],
+  )
+}
+
+fn pairs_row(name: Str, count: Int) -> List<Text> { [name, "{count}", "{count}"] }
+
+fn edges_table(tally: Tally) -> Text {
+  unicode.format_table(
+    [
+      ["Edge", "Early", "Exact", "Late", "Mean shift", "Habit"],
+      edge_row("start", tally.starts),
+      edge_row("end", tally.ends),
+    ],
+    [:left, :right, :right, :right, :right],
+  )
+}
+
+fn edge_row(name: Str, shifts: Shifts) -> List<Text> {
+  habit = shifts.habit()?.name else "none"
+  [name, "{shifts.early}", "{shifts.exact}", "{shifts.late}", number(shifts.mean(), 2), habit]
+}
+
+fn confusions_table(confusions: [Confusion]) -> Text {
+  var rows: List<List<Text>> = [["Label", "Taken for", "Times"]]
+  for each in confusions { rows.push([each.reference, each.prediction, "{each.count}"]) }
+  unicode.format_table(rows, [:left, :left, :right])
+}
+
+fn number(value: F64?, places: Int) -> Text { value.map(each => each.to_fixed(places)) else "n/a" }
