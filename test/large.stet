@@ -1,0 +1,87 @@
+// Compares large documents of the shapes that are hard to pair, and prints how long each took. An
+// argument multiplies their sizes.
+import random
+import stretches { Region, Span }
+
+data WrongAnswer { shape: Text }
+
+fn main() {
+  scale = if Env.args() is [arg] { arg.to_int() else panic("the scale is a number") } else { 1 }
+  n = 100_000 * scale
+  var rng = random.new(1)
+
+  names = spans(n, i => (20 * i, 20 * i + 10))
+  run("names", names, names, hits: n)
+
+  gaps = List.filled_by(n, i => Region { start: 20 * i + 10, end: 20 * i + 20 })
+  run("ignored gaps", names, spans(n, i => (20 * i, 20 * i + 15)), hits: n, ignore: gaps)
+
+  // Each range overlaps two of the other side's, so the whole document is one chain.
+  frames = spans(n, i => (10 * i, 10 * i + 10))
+  run("tied chain", frames, spans(n, i => (10 * i + 5, 10 * i + 15)), hits: n)
+  growing = spans(n, i => (2 * i * i, 2 * (i + 1) * (i + 1)))
+  straddling = spans(n, i => (2 * i * (i + 1), 2 * (i + 1) * (i + 2)))
+  run("growing chain", growing, straddling, hits: n)
+  run("speech", turns(n, edit rng), turns(n, edit rng))
+  run("ten speakers at once", crowd(n, edit rng), crowd(n, edit rng))
+
+  whole = spans(1, _ => (0, 20 * n))
+  run("one long prediction", names, whole, hits: 1)
+  run("one long reference", whole, names, hits: 1)
+  run("speech under one long reference", turns(n, edit rng) + whole, turns(n, edit rng))
+  run("speech under one long prediction", turns(n, edit rng), turns(n, edit rng) + whole)
+
+  // Every range overlaps all of the other side's.
+  pile = 300 * scale
+  same = spans(pile, _ => (0, 10))
+  run("repeats", same, same, hits: pile)
+  windows = spans(pile, i => (i, i + 3 * pile))
+  run("sliding", windows, spans(pile, i => (2 * i, i + 3 * pile + i * i % 97)), hits: pile)
+  scattered = spans(2 * pile, _ => (-rng.below(9999) - 1, rng.below(9999) + 1))
+  run("scattered", scattered[..pile], scattered[pile..], hits: pile)
+  run(
+    "nested",
+    spans(pile, i => (-i - 1, i + 1)),
+    spans(pile, i => (-2 * i - 1, i + 2)),
+    hits: pile,
+  )
+}
+
+fn spans(count: Size, edges: fn(Int) -> (Int, Int)) -> List<Span> {
+  List.filled_by(count, i => {
+    (start, end) = edges(i)
+    Span { start, end, label: "a" }
+  })
+}
+
+// Turns of random lengths, with no gaps between them.
+fn turns(count: Size, edit rng: random.Rng) -> List<Span> {
+  var at = 0
+  spans(count, _ => {
+    start = at
+    at += 1 + rng.below(39)
+    (start, at)
+  })
+}
+
+fn crowd(count: Size, edit rng: random.Rng) -> List<Span> {
+  var all = List<Span>()
+  for _ in 0..10 { all.append(turns(count / 10, edit rng)) }
+  all
+}
+
+fn run(
+  shape: Str,
+  references: [Span],
+  predictions: [Span],
+  hits: Int? = none,
+  ignore: [Region] = [],
+) {
+  started = Clock.monotonic()
+  score = stretches.compare(references, predictions, 1, ignore).tally.lenient()
+  Console.print("{shape}: {score.hits} hits in {Clock.monotonic() - started}")
+  is_complete = score.references == references.size and score.predictions == predictions.size
+  if not is_complete or (hits is some(expected) and score.hits != expected) {
+    fail WrongAnswer { shape }
+  }
+}
