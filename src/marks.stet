@@ -18,8 +18,15 @@ pub fn shifts(reference: Mark, prediction: Mark) -> (i128, i128) {
 // indexes by position. Whatever can meet a tie goes through `order`, so that no result depends on
 // how the caller listed the ranges.
 pub type Side { pub readonly marks: List<Mark>, pub readonly order: List<Size> }
+  claim every index in @order { index < @marks.size }
+  claim every index in 0..@marks.size { @order.has(index) }
+  claim every j in 0..@order.size {
+    every i in 0..j { @marks[@order[i]].start <= @marks[@order[j]].start }
+  }
 
 pub fn Side.new(take marks: List<Mark>) -> Side {
+  claim result.marks == old marks
+
   var order = List<Size>.filled_by(marks.size, index => index)
   order.sort_by(index => {
     mark = marks[index]
@@ -32,28 +39,79 @@ pub fn Side.new(take marks: List<Mark>) -> Side {
 // For each of this side's marks, the indexes of the other side's marks that overlap it, by
 // position. It takes time in proportion to the marks and the overlaps.
 pub fn Side.neighbors(self, other: Side) -> List<List<Size>> {
+  claim result.size == @marks.size
+  claim every i, mark in @marks { lists_all(result[i], mark, other.marks) }
+
   var neighbors = List.filled(@marks.size, List<Size>())
 
   // `open` has the marks of other.order[..next] that haven't ended yet.
   var open = List<Size>(), next = 0
-  for index in @order {
+  for at, index in @order {
+    invariant neighbors.size == @marks.size and 0 <= next <= other.order.size
+    invariant every k in 0..at {
+      lists_all(neighbors[@order[k]], @marks[@order[k]], other.marks)
+    }
+
+    invariant at == @order.size or other.has_open(open, next, @marks[@order[at]].start)
+
     mark = @marks[index]
-    while next < other.order.size and other.marks[other.order[next]].start <= mark.start {
-      open.push(other.order[next])
-      next += 1
-    }
-
-    if mark.length() <= 0 { continue }
-    open.retain(each => other.marks[each].end > mark.start)
-
-    var found = copy open
-    for each in other.order[next..] {
-      if other.marks[each].start >= mark.end { break }
-      if other.marks[each].length() > 0 { found.push(each) }
-    }
-
-    neighbors[index] = found
+    next = other.advance(edit open, next, mark.start)
+    if mark.length() > 0 { neighbors[index] = other.overlapping(mark, open, next) }
   }
 
   neighbors
+}
+
+// Moves a sweep on to a position, and returns how many marks have started by then.
+fn Side.advance(self, edit open: List<Size>, started: Size, position: Int) -> Size {
+  proved require started <= @order.size and @has_open(open, started, position)
+  claim result <= @order.size and @has_open(open, result, position)
+
+  var next = started
+  while next < @order.size and @marks[@order[next]].start <= position {
+    invariant next <= @order.size and @has_open(open, next, position)
+
+    open.push(@order[next])
+    next += 1
+  }
+
+  open.retain(index => @marks[index].end > position)
+  next
+}
+
+// The marks that are open where `mark` starts, and then those that start inside it.
+fn Side.overlapping(self, mark: Mark, open: [Size], started: Size) -> List<Size> {
+  proved require started <= @order.size and @has_open(open, started, mark.start)
+  claim lists_all(result, mark, @marks)
+
+  var found = copy open, next = started
+  while next < @order.size and @marks[@order[next]].start < mark.end {
+    invariant next <= @order.size
+    invariant every k in 0..next {
+      overlap(mark, @marks[@order[k]]) == 0 or found.has(@order[k])
+    }
+
+    if @marks[@order[next]].length() > 0 { found.push(@order[next]) }
+    next += 1
+  }
+
+  prove every k in 0..@order.size {
+    overlap(mark, @marks[@order[k]]) == 0 or found.has(@order[k])
+  }
+
+  found
+}
+
+// Whether `open` includes each of the first `count` marks that goes on past a position.
+spec fn Side.has_open(self, open: [Size], count: Int, position: Int) -> Bool {
+  every k, index in @order {
+    if k < count and @marks[index].end > position { open.has(index) }
+  }
+}
+
+// Whether `indexes` includes each of the others that overlaps a mark.
+pub spec fn lists_all(indexes: [Size], mark: Mark, others: [Mark]) -> Bool {
+  every j, other in others {
+    if overlap(mark, other) > 0 { indexes.has(j) }
+  }
 }
