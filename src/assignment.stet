@@ -33,6 +33,8 @@ pub fn solve(
   column_count: Size,
   weight_of: fn(Size, Size) -> Weight,
 ) -> Assignment {
+  claim result.column_of.size == options.size and result.row_of.size == column_count
+
   var assignment = Assignment {
     column_of: List<Size?>.filled(options.size, none),
     row_of: List<Size?>.filled(column_count, none),

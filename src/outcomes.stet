@@ -1,6 +1,7 @@
 // Puts each range in its category, once the pairs are known.
 import ./marks { Mark, Side, overlap }
-import ./pairing { Fit, Pairing, fit }
+import ./optimal { Pairing }
+import ./pairing { Fit, fit }
 
 // What became of a reference range. Each number is an index into the predictions.
 pub type ReferenceOutcome =

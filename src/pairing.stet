@@ -1,6 +1,7 @@
 // Pairs references with predictions, one to one, for the greatest total overlap.
 import ./assignment
 import ./marks { Mark, Side, overlap, shifts }
+import ./optimal { Pairing, Prices, is_best, points_back }
 import ./weight { Weight }
 
 // How a prediction compares with the reference that it's paired with.
@@ -18,17 +19,31 @@ pub fn fit(reference: Mark, prediction: Mark, tolerance: Int) -> Fit {
   fit_for(reference.label == prediction.label, start.abs() <= tolerance and end.abs() <= tolerance)
 }
 
-// For each mark of a side, the index of its partner on the other side.
-pub data Pairing { of_references: List<Size?>, of_predictions: List<Size?> }
-
 pub fn pair(references: Side, predictions: Side, tolerance: Int) -> Pairing {
+  claim result.of_references.size == references.marks.size
+  claim result.of_predictions.size == predictions.marks.size
+  claim points_back(result.of_references, result.of_predictions)
+  claim points_back(result.of_predictions, result.of_references)
+  claim is_best(references.marks, predictions.marks, result.of_references)
+
   options = references.neighbors(predictions)
   order = placing_order(references, predictions, options)
   solved = assignment.solve(order, options, predictions.marks.size, (row, column) => {
     weigh(references.marks[row], predictions.marks[column], tolerance)
   })
 
-  Pairing { of_references: solved.column_of, of_predictions: solved.row_of }
+  pairs = Pairing { of_references: solved.column_of, of_predictions: solved.row_of }
+  prices = Prices {
+    of_references: solved.row_prices.map(price => price.overlap),
+    of_predictions: solved.column_prices.map(price => price.overlap),
+  }
+
+  if not pairs.is_mutual() { panic("the solver pairs one to one") }
+  if not prices.show_best(references.marks, predictions.marks, options, pairs.of_references) {
+    panic("the solver finds the greatest total overlap")
+  }
+
+  pairs
 }
 
 fn weigh(reference: Mark, prediction: Mark, tolerance: Int) -> Weight {
