@@ -7,6 +7,7 @@ import ./src/counts
 import ./src/habits
 import ./src/ignored { Ignored }
 import ./src/marks { Mark, Side }
+import ./src/optimal
 import ./src/outcomes
 import ./src/pairing
 import ./src/summary as tables
@@ -61,6 +62,36 @@ pub fn compare(
   tolerance: Int = 0,
   ignore: [Region] = [],
 ) -> Report fails InvalidInput {
+  claim fails
+    == (tolerance < 0
+      or references.any(span => span.start >= span.end)
+      or predictions.any(span => span.start >= span.end)
+      or ignore.any(region => region.start > region.end))
+
+  // Every range has one outcome, and is counted once.
+  claim if succeeds {
+    result.references.size == references.size
+      and result.predictions.size == predictions.size
+      and result.tally.counts.reference_count() == references.size
+      and result.tally.counts.prediction_count() == predictions.size
+  }
+
+  // No range is in two pairs.
+  claim if succeeds { outcomes.agree(result.references, result.predictions) }
+
+  // No other pairing has more overlap outside the ignored regions.
+  claim if succeeds {
+    optimal.is_best(
+      marks_of(references, Ignored(ignore), tolerance),
+      marks_of(predictions, Ignored(ignore), tolerance),
+      result.references.map(outcome => if outcome is :paired(index, _) {
+        some(index)
+      } else {
+        none
+      }),
+    )
+  }
+
   if tolerance < 0 { fail :negative_tolerance }
 
   // A span with no length overlaps nothing, so even a perfect prediction of it would be an error.
@@ -69,8 +100,8 @@ pub fn compare(
   if ignore.find_where(is_backward) is some(index) { fail :bad_region(index) }
 
   regions = Ignored(ignore)
-  expected = side_of(references, regions, tolerance)
-  found = side_of(predictions, regions, tolerance)
+  expected = Side(marks_of(references, regions, tolerance))
+  found = Side(marks_of(predictions, regions, tolerance))
   pairs = pairing.pair(expected, found, tolerance)
   of_references = outcomes.of_references(expected, found, pairs, tolerance)
   of_predictions = outcomes.of_predictions(expected, found, pairs, tolerance)
@@ -85,11 +116,11 @@ fn has_no_length(span: Span) -> Bool { span.end <= span.start }
 
 fn is_backward(region: Region) -> Bool { region.end < region.start }
 
-fn side_of(spans: [Span], regions: Ignored, tolerance: Int) -> Side {
-  Side(spans.map(span => Mark {
+fn marks_of(spans: [Span], regions: Ignored, tolerance: Int) -> List<Mark> {
+  spans.map(span => Mark {
     start: regions.closed_up(span.start),
     end: regions.closed_up(span.end),
     label: span.label,
     is_excusable: regions.nearly_covers(span.start, span.end, tolerance),
-  }))
+  })
 }

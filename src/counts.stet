@@ -1,5 +1,5 @@
 // How many ranges fell into each category, and the scores that follow from that.
-import ./outcomes { PredictionOutcome, ReferenceOutcome }
+import ./outcomes { PredictionOutcome, ReferenceOutcome, agree, sides_have_as_many_pairs }
 
 // The first four count pairs, each of which is one reference and one prediction.
 pub data Counts {
@@ -23,6 +23,23 @@ internal fn of_outcomes(
   references: [ReferenceOutcome],
   predictions: [PredictionOutcome],
 ) -> Counts {
+  proved require agree(references, predictions)
+  claim result.reference_count() == references.size
+    and result.prediction_count() == predictions.size
+
+  proof sides_have_as_many_pairs(references, predictions)
+  prove references.count(each => each is :paired(_, _))
+    == references.count(each => each is :paired(_, :correct))
+      + references.count(each => each is :paired(_, :loose_edges))
+      + references.count(each => each is :paired(_, :wrong_label))
+      + references.count(each => each is :paired(_, :wrong_label_and_edges))
+
+  prove predictions.size
+    == predictions.count(each => each is :paired(_, _))
+      + predictions.count(each => each is :split(_))
+      + predictions.count(each => each is :invented)
+      + predictions.count(each => each is :ignored)
+
   Counts {
     correct: references.count(each => each is :paired(_, :correct)),
     loose_edges: references.count(each => each is :paired(_, :loose_edges)),
@@ -62,6 +79,28 @@ internal fn Counts.score(self, hits: Int) -> Score {
     references: @pairs() + @merged + @missed,
     predictions: @pairs() + @split + @invented,
   }
+}
+
+// The references in all of the categories together, including those that were ignored.
+pub spec fn Counts.reference_count(self) -> Int {
+  @correct
+    + @loose_edges
+    + @wrong_label
+    + @wrong_label_and_edges
+    + @merged
+    + @missed
+    + @ignored_references
+}
+
+// The same for predictions.
+pub spec fn Counts.prediction_count(self) -> Int {
+  @correct
+    + @loose_edges
+    + @wrong_label
+    + @wrong_label_and_edges
+    + @split
+    + @invented
+    + @ignored_predictions
 }
 
 // The pairs that earned credit, out of the references and predictions that weren't ignored.

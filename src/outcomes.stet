@@ -23,6 +23,17 @@ pub fn of_references(
   pairs: Pairing,
   tolerance: Int,
 ) -> List<ReferenceOutcome> {
+  require pairs.of_references.size == references.marks.size
+  claim result.size == references.marks.size
+  claim every i, outcome in result {
+    match outcome {
+      :paired(j, how) => pairs.of_references[i] == j
+        and j < predictions.marks.size
+        and how == fit(references.marks[i], predictions.marks[j], tolerance)
+      else => pairs.of_references[i] is none
+    }
+  }
+
   neighbors = references.neighbors(predictions)
   List<ReferenceOutcome>.filled_by(references.marks.size, index => {
     mark = references.marks[index]
@@ -45,6 +56,17 @@ pub fn of_predictions(
   pairs: Pairing,
   tolerance: Int,
 ) -> List<PredictionOutcome> {
+  require pairs.of_predictions.size == predictions.marks.size
+  claim result.size == predictions.marks.size
+  claim every j, outcome in result {
+    match outcome {
+      :paired(i, how) => pairs.of_predictions[j] == i
+        and i < references.marks.size
+        and how == fit(references.marks[i], predictions.marks[j], tolerance)
+      else => pairs.of_predictions[j] is none
+    }
+  }
+
   neighbors = predictions.neighbors(references)
   List<PredictionOutcome>.filled_by(predictions.marks.size, index => {
     mark = predictions.marks[index]
@@ -90,4 +112,40 @@ fn absorber(
   }
 
   if most > tolerance or most == leftover.length() { best } else { none }
+}
+
+// Whether the two sides name the same pairs, with the same fits. Each range has one outcome, so
+// then none is in two pairs.
+pub spec fn agree(references: [ReferenceOutcome], predictions: [PredictionOutcome]) -> Bool {
+  (every i, outcome in references {
+    if outcome is :paired(j, how) {
+      j < predictions.size and predictions[j] is :paired(back, same) and back == i and same == how
+    }
+  })
+    and every j, outcome in predictions {
+      if outcome is :paired(i, how) {
+        i < references.size and references[i] is :paired(back, same) and back == j and same == how
+      }
+    }
+}
+
+pub proof fn sides_have_as_many_pairs(
+  references: [ReferenceOutcome],
+  predictions: [PredictionOutcome],
+) {
+  require agree(references, predictions)
+  decreases references.size
+  claim references.count(each => each is :paired(_, _))
+    == predictions.count(each => each is :paired(_, _))
+
+  if references.size > 0 {
+    last = references.size - 1
+    rest = if references[last] is :paired(j, _) {
+      predictions.with_item_at(j, :invented)
+    } else {
+      predictions
+    }
+
+    sides_have_as_many_pairs(references[..last], rest)
+  }
 }

@@ -3,7 +3,7 @@
 import ./counts { Counts, Score }
 import ./habits { Shifts }
 import ./marks { Mark, shifts }
-import ./outcomes { PredictionOutcome, ReferenceOutcome }
+import ./outcomes { PredictionOutcome, ReferenceOutcome, agree }
 
 pub type Tally {
   pub readonly counts: Counts = Counts {},
@@ -30,6 +30,10 @@ pub fn of_document(
   of_references: [ReferenceOutcome],
   of_predictions: [PredictionOutcome],
 ) -> Tally {
+  proved require agree(of_references, of_predictions)
+  claim result.counts.reference_count() == of_references.size
+  claim result.counts.prediction_count() == of_predictions.size
+
   var tally = Tally { counts: counts.of_outcomes(of_references, of_predictions) }
 
   // The edge where a range was split or merged would pass for a very early or late one.
