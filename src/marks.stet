@@ -7,7 +7,17 @@ pub data Mark { start: Int, end: Int, label: Str, is_excusable: Bool = false }
 
 pub fn Mark.length(self) -> i128 { i128(@end) - @start }
 
-pub fn overlap(a: Mark, b: Mark) -> i128 { max(i128(min(a.end, b.end)) - max(a.start, b.start), 0) }
+// How many units two marks have in common.
+pub fn overlap(a: Mark, b: Mark) -> i128 {
+  spec first = max(a.start, b.start)
+
+  claim result >= 0
+  claim every unit: Int {
+    (a.start <= unit < a.end and b.start <= unit < b.end) == (first <= unit < first + result)
+  }
+
+  max(i128(min(a.end, b.end)) - max(a.start, b.start), 0)
+}
 
 // How far each edge of a prediction is after the reference's. It's negative if the edge is early.
 pub fn shifts(reference: Mark, prediction: Mark) -> (i128, i128) {

@@ -1,0 +1,54 @@
+// Laws about several calls. This file is only here for its proofs, and users can't import it.
+import ./stretches { Counts, Score, Span, Region, Tally, compare }
+
+// Both scores divide by the same numbers, so more hits is a higher score.
+pub proof fn lenient_is_never_below_strict(tally: Tally) {
+  claim tally.lenient().hits >= tally.strict().hits >= 0
+  claim tally.lenient().references == tally.strict().references
+  claim tally.lenient().predictions == tally.strict().predictions
+}
+
+// Whatever isn't ignored is scored, and earns credit at most once.
+pub fn no_range_earns_credit_twice(
+  references: [Span],
+  predictions: [Span],
+  tolerance: Int,
+  ignore: [Region],
+) -> Bool {
+  claim if succeeds { result }
+
+  tally = compare(references, predictions, tolerance, ignore).tally
+  score = tally.lenient()
+  score.references == references.size - tally.counts.ignored_references
+    and score.predictions == predictions.size - tally.counts.ignored_predictions
+    and score.hits <= min(score.references, score.predictions)
+}
+
+pub fn totals_are_sums(a: Tally, b: Tally) -> Tally {
+  claim counts_add_up(a.counts, b.counts, result.counts)
+  claim scores_add_up(a.strict(), b.strict(), result.strict())
+  claim scores_add_up(a.lenient(), b.lenient(), result.lenient())
+
+  var total = copy a
+  total.add(b)
+  total
+}
+
+spec fn scores_add_up(a: Score, b: Score, sum: Score) -> Bool {
+  sum.hits == a.hits + b.hits
+    and sum.references == a.references + b.references
+    and sum.predictions == a.predictions + b.predictions
+}
+
+spec fn counts_add_up(a: Counts, b: Counts, sum: Counts) -> Bool {
+  sum.correct == a.correct + b.correct
+    and sum.loose_edges == a.loose_edges + b.loose_edges
+    and sum.wrong_label == a.wrong_label + b.wrong_label
+    and sum.wrong_label_and_edges == a.wrong_label_and_edges + b.wrong_label_and_edges
+    and sum.merged == a.merged + b.merged
+    and sum.missed == a.missed + b.missed
+    and sum.ignored_references == a.ignored_references + b.ignored_references
+    and sum.split == a.split + b.split
+    and sum.invented == a.invented + b.invented
+    and sum.ignored_predictions == a.ignored_predictions + b.ignored_predictions
+}
