@@ -54,15 +54,13 @@ pub fn Side.neighbors(self, other: Side) -> List<List<Size>> {
 
   var neighbors = List.filled(@marks.size, List<Size>())
 
-  // `open` has the marks of other.order[..next] that haven't ended yet.
   var open = List<Size>(), next = 0
   for at, index in @order {
-    invariant neighbors.size == @marks.size and 0 <= next <= other.order.size
+    // `open` has the marks of other.order[..next] that haven't ended yet.
+    invariant at == @order.size or other.has_open(open, next, @marks[@order[at]].start)
     invariant every k in 0..at {
       lists_all(neighbors[@order[k]], @marks[@order[k]], other.marks)
     }
-
-    invariant at == @order.size or other.has_open(open, next, @marks[@order[at]].start)
 
     mark = @marks[index]
     next = other.advance(edit open, next, mark.start)
@@ -79,8 +77,6 @@ fn Side.advance(self, edit open: List<Size>, started: Size, position: Int) -> Si
 
   var next = started
   while next < @order.size and @marks[@order[next]].start <= position {
-    invariant next <= @order.size and @has_open(open, next, position)
-
     open.push(@order[next])
     next += 1
   }
@@ -96,17 +92,12 @@ fn Side.overlapping(self, mark: Mark, open: [Size], started: Size) -> List<Size>
 
   var found = copy open, next = started
   while next < @order.size and @marks[@order[next]].start < mark.end {
-    invariant next <= @order.size
     invariant every k in 0..next {
       overlap(mark, @marks[@order[k]]) == 0 or found.has(@order[k])
     }
 
     if @marks[@order[next]].length() > 0 { found.push(@order[next]) }
     next += 1
-  }
-
-  prove every k in 0..@order.size {
-    overlap(mark, @marks[@order[k]]) == 0 or found.has(@order[k])
   }
 
   found

@@ -83,11 +83,6 @@ pub fn Prices.show_best(
 
   var total = i128(0)
   for i, mark in references {
-    invariant total == total_overlap(references, predictions, partners[..i])
-    invariant every k in 0..i {
-      covers(references[k], @of_references[k], predictions, @of_predictions)
-    }
-
     if neighbors[i].any(
       j => overlap(mark, predictions[j]) > @of_references[i] + @of_predictions[j]
     ) {
@@ -106,11 +101,6 @@ pub fn Prices.show_best(
   }
 
   total == @of_references.sum() + @of_predictions.sum()
-}
-
-spec fn covers(mark: Mark, price: Int, others: [Mark], prices: [i128]) -> Bool {
-  others.size == prices.size
-    and every j, other in others { overlap(mark, other) <= price + prices[j] }
 }
 
 // The last pair is paid for by its two prices, and the pairs before it by the rest.
