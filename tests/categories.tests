@@ -1,4 +1,4 @@
-import stretches { compare }
+import stretches { InvalidInput, compare }
 import ./helpers { span }
 
 test "a pair is judged by its label and its edges" {
@@ -78,4 +78,13 @@ test "bad input is refused, with its place" {
   expect compare([], [], tolerance: -1) fails :negative_tolerance
   expect compare([span(0, 1), span(5, 5)], []) fails :bad_reference(1)
   expect compare([], [span(5, 4)]) fails :bad_prediction(0)
+}
+
+fn message(problem: InvalidInput) -> Text { "{problem}" }
+
+test message {
+  :negative_tolerance => "the tolerance is negative"
+  :bad_reference(1)   => "the reference at index 1 doesn't end after it starts"
+  :bad_prediction(2)  => "the prediction at index 2 doesn't end after it starts"
+  :bad_region(3)      => "the ignored region at index 3 ends before it starts"
 }
