@@ -4,7 +4,8 @@
 SPEC.md is silent on these, so each has an answer for now.
 - **What does lenient scoring forgive?** Edges, but not labels. A pair with the right label earns lenient credit however little it overlaps.
 - **Which ranges of a split or a merge are called that?** The ones left over. The piece that got paired is judged like any other pair, so a range cut in two is usually one pair with loose edges and one `split`.
-- **What of a range that's partly in an ignored region?** Only the part outside counts. It isn't dropped whole.
+- **What of a range that's partly in an ignored region?** Only the part outside counts. It isn't dropped whole, unless it's left over and sticks out by no more than the tolerance. Such a reference counts if it's paired and not otherwise, so two programs' recall can have slightly different totals.
+- **Can a range be a single point?** Not with `start == end`, which is refused. Give it a length of one.
 
 ## Rules that must always hold
 1. Every reference range and every predicted range falls into exactly one category, and is counted once.
@@ -12,5 +13,11 @@ SPEC.md is silent on these, so each has an answer for now.
 3. No other way of pairing the ranges has a greater total overlap.
 4. The lenient score is never below the strict one.
 5. Totals across documents come from summed counts, and never from averaged scores.
-6. What's marked inside an ignored region neither helps nor hurts.
+6. A range that's wholly inside an ignored region neither helps nor hurts.
 7. The order in which I list my ranges doesn't change my results.
+
+## Other rules
+- If several pairs could have merged or split a leftover, its outcome names the one that covers most of it, and then the earliest.
+- Ignored regions that touch or overlap act as one, and an empty one ignores nothing.
+- Confusions with the same count are listed in the order of their labels' bytes.
+- The summary prints a score that has nothing to divide by as "n/a".

@@ -1,2 +1,88 @@
 # stretches
-Compares the labeled ranges that a program found with a hand-checked reference.
+Scores a program that marks labeled ranges, such as names in text, speech in audio or faults in sensor data, against a hand-checked reference. It tells wrong labels and loose edges from splits, merges, misses and inventions.
+
+Add it to a Stet project with `stet add PATH/TO/THIS/FOLDER eval/stretches`, and then:
+
+```stet
+import eval/stretches { Region, Span, Tally }
+
+fn main() {
+  references = [
+    Span { start: 0, end: 10, label: "person" },
+    Span { start: 20, end: 30, label: "place" },
+  ]
+
+  predictions = [
+    Span { start: 1, end: 10, label: "person" },
+    Span { start: 20, end: 35, label: "place" },
+    Span { start: 52, end: 58, label: "place" },
+  ]
+
+  unchecked = [Region { start: 50, end: 60 }]
+  report = stretches.compare(references, predictions, tolerance: 1, ignore: unchecked)
+  Console.print("{report.predictions}")  // [paired(0, correct), paired(1, loose_edges), ignored]
+
+  var total = Tally()
+  total.add(report.tally)  // Do this for each document.
+  if total.strict().recall() is some(recall) { Console.print("{recall}") }  // 0.5
+  Console.print(stretches.summary(total))
+}
+```
+
+demo/main.stet is a longer example, which lists a name tagger's mistakes. demo/expected.txt is what it prints.
+
+## What goes in
+A `Span` runs from `start` up to but not including `end`. Positions are any Ints, in a unit of your choice, so turn seconds into milliseconds or samples. Spans may be in any order, and may overlap or nest. Labels have to match exactly, including their case. The tolerance and the ignored regions can be left out.
+
+`compare` fails with `InvalidInput` for a negative tolerance, a span that doesn't end after it starts, or a region that ends before it starts.
+
+## How ranges are judged
+Ranges that overlap are paired one to one, whatever their labels, for the greatest total overlap. A tie goes to the pairing with more correct pairs, then more right labels, then closer edges. Ranges that don't overlap are never paired, even within the tolerance.
+
+`report.references` and `report.predictions` have an outcome for each range, in the order that you gave them.
+
+| Outcome | Meaning |
+|-|-|
+| `paired(other, correct)` | The label is right, and each edge is within the tolerance. |
+| `paired(other, loose_edges)` | The label is right, but an edge is further off. |
+| `paired(other, wrong_label)` | The edges are right, but the label isn't. |
+| `paired(other, wrong_label_and_edges)` | Neither is right. |
+| `merged(other)` | A leftover reference, which another reference's prediction ran on over. |
+| `split(other)` | A leftover prediction, which is an extra piece of a reference that's already paired. |
+| `ignored` | A leftover that overlaps an ignored region, and sticks out of it by no more than the tolerance at each edge. |
+| `missed` | Any other leftover reference. |
+| `invented` | Any other leftover prediction. |
+
+`other` is an index into the other list. For a merge or a split, the part of the leftover that `other` covers beyond its own partner has to be longer than the tolerance, or be the whole leftover. So a nested name that wasn't found is `missed`, and a repeated prediction is `invented`.
+
+Ignored regions are cut out before anything is measured, so they add nothing to an overlap or to the distance between two edges. A range that's wholly inside one is always `ignored`.
+
+## What comes out
+`report.tally` is one document's `Tally`, and `add` sums them.
+
+| Of a Tally | What it gives |
+|-|-|
+| `counts` | The number in each category. |
+| `strict()` | A score that credits `correct` pairs. Its `precision()`, `recall()` and `f1()` are out of all the ranges that aren't ignored, and are none if there's nothing to divide by. |
+| `lenient()` | The same, but it also credits `loose_edges`. |
+| `confusions()` | How often each label was taken for another, commonest first. |
+| `starts`, `ends` | How many edges were `early`, `exact` and `late`, their `mean()` shift, and any `habit()`. |
+
+Edges are measured on pairs that have the right label and aren't part of a split or a merge, and a shift within the tolerance counts too. There's a habit when the early and late counts differ by more than twice the square root of their sum, as with 5 to 0 or 61 to 39. That says which way the errors lean, so look at `exact` to see how common they are.
+
+## Speed
+A document with a million ranges on each side takes a second or two and under a gigabyte, whether they're apart or end to end. Piles are slower, up to the cube of their depth. With ten ranges over every position, a million on each side take about 10 s. If all the ranges overlap each other, 900 on each side can take 4 s, and 3,000 over two minutes. test/large.stet times these shapes.
+
+## What's proved
+Proved, for every call that returns:
+- `compare` refuses just the input that's listed above.
+- Every range gets one outcome, and the category counts add up to the number of references and to the number of predictions.
+- A score's hits are never more than the references, or the predictions, that weren't ignored.
+- Lenient scoring has at least as many hits as strict, out of the same totals.
+- Adding tallies adds each category's count, and each score's hits and totals.
+
+Checked on every call, by a check that's proved to let no wrong answer through. A failure would be a bug in this package, and panics:
+- No range is in two pairs, so one long prediction never earns credit for several references.
+- No other pairing has a greater total overlap, once the ignored regions have been cut out.
+
+Only tested, mostly against a plain version that tries every pairing, and on examples: cutting out ignored regions, breaking ties, which category a range goes in, the division that turns counts into scores, confusions, habits, the summary, that the order of the input doesn't change a tally, and that `compare` ends without a panic.
