@@ -14,10 +14,11 @@ SPEC.md is silent on these, so each has an answer for now.
 4. The lenient score is never below the strict one.
 5. Totals across documents come from summed counts, and never from averaged scores.
 6. A range that's wholly inside an ignored region neither helps nor hurts.
-7. The order in which I list my ranges doesn't change my results.
+7. The order in which I list my ranges doesn't change my results: neither the tally, nor what becomes of each range.
 
 ## Other rules
 - If several pairs could have merged or split a leftover, its outcome names the one that covers most of it, and then the earliest.
+- Exact repeats of a range can't be told apart, so they get their outcomes in the order that they're listed.
 - Ignored regions that touch or overlap act as one, and an empty one ignores nothing.
 - Confusions with the same count are listed in the order of their labels' bytes.
 - The summary prints a score that has nothing to divide by as "n/a".

@@ -122,5 +122,6 @@ fn marks_of(spans: [Span], regions: Ignored, tolerance: Int) -> List<Mark> {
     end: regions.closed_up(span.end),
     label: span.label,
     is_excusable: regions.nearly_covers(span.start, span.end, tolerance),
+    uncut: (span.start, span.end),
   })
 }

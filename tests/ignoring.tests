@@ -36,6 +36,13 @@ test "order doesn't choose between candidates that differ only in what's ignored
   expect compare([short], [short, long], 1, middle).predictions == [:paired(0, :correct), :ignored]
 }
 
+test "of two references that are alike once a region is cut out, the same one is always paired" {
+  (short, long) = (span(0, 12), span(0, 14))
+  found = [span(0, 10)]
+  expect compare([short, long], found, 0, middle).references == [:paired(0, :correct), :missed]
+  expect compare([long, short], found, 0, middle).references == [:missed, :paired(0, :correct)]
+}
+
 test "an empty region ignores nothing, and a backward one is refused" {
   empty = Region { start: 5, end: 5 }
   expect compare([], [span(4, 6)], 1, [empty]).predictions == [:invented]

@@ -1,7 +1,7 @@
 // Compares the package with a plain version, which treats a range as a list of units and tries
 // every pairing. It calls nothing of the package's.
 import random
-import stretches { Fit, Region, Report, Shifts, Span, compare }
+import stretches { Fit, Region, Report, Shifts, Span, compare, summary }
 
 const page_size = 24
 
@@ -210,14 +210,69 @@ test "the edges and confusions are those of the pairs" (seed: u64) {
 
 // The rest are laws, which need no plain version.
 
+// Names a range without its index. Exact repeats are numbered in the order that they're listed.
+fn name(spans: [Span], index: Size) -> Text {
+  "{spans[index]} #{spans[..index].count(span => span == spans[index])}"
+}
+
+// A line for each range, which says what became of it and names any other range that it points to.
+fn Document.outcomes_by_name(self) -> List<Text> {
+  report = @report()
+  var lines = List<Text>()
+  for i, outcome in report.references {
+    lines.push(
+      "reference {name(@references, i)}: " + match outcome {
+        :paired(j, fit) => "{fit} with {name(@predictions, j)}"
+        :merged(j) => "merged into {name(@predictions, j)}"
+        :missed | :ignored => "{outcome}"
+      }
+    )
+  }
+
+  for j, outcome in report.predictions {
+    lines.push(
+      "prediction {name(@predictions, j)}: " + match outcome {
+        :paired(i, fit) => "{fit} with {name(@references, i)}"
+        :split(i) => "split from {name(@references, i)}"
+        :invented | :ignored => "{outcome}"
+      }
+    )
+  }
+
+  lines.sorted()
+}
+
 test "the order of the input doesn't matter" (seed: u64) {
   for_documents(seed, (document, edit rng) => {
     var shuffled = copy document
     rng.shuffle(edit shuffled.references)
     rng.shuffle(edit shuffled.predictions)
     rng.shuffle(edit shuffled.ignore)
+    expect shuffled.outcomes_by_name() == document.outcomes_by_name()
     expect shuffled.report().tally == document.report().tally
+    expect summary(shuffled.report().tally) == summary(document.report().tally)
   })
+}
+
+// Random documents seldom have two ranges that differ only in what's ignored.
+test "two rivals fare the same in either order, wherever they meet an ignored region" {
+  var spans = List<Span>()
+  for end in 1..=6 {
+    for start in 0..end { spans.push(Span { start, end, label: "a" }) }
+  }
+
+  tolerance = each(0, 1)
+  ignore: List<Region> = [Region { start: 2, end: 4 }]
+  for i, a in spans {
+    for b in spans[..i] {
+      for other in spans {
+        one = Document { references: [a, b], predictions: [other], tolerance, ignore }
+        expect Document { ..one, references: [b, a] }.outcomes_by_name() == one.outcomes_by_name()
+        two = Document { references: [other], predictions: [a, b], tolerance, ignore }
+        expect Document { ..two, predictions: [b, a] }.outcomes_by_name() == two.outcomes_by_name()
+      }
+    }
+  }
 }
 
 fn moved(spans: [Span]) -> List<Span> {
