@@ -17,7 +17,7 @@ SPEC.md is silent on these, so each has an answer for now.
 7. The order in which I list my ranges doesn't change my results: neither the tally, nor what becomes of each range.
 
 ## Other rules
-- If several pairs could have merged or split a leftover, its outcome names the one that covers most of it, and then the earliest.
+- If several pairs could have merged or split a leftover, its outcome names the one that covers most of it beyond its own partner, and then the one that starts first.
 - Exact repeats of a range can't be told apart, so they get their outcomes in the order that they're listed.
 - Ignored regions that touch or overlap act as one, and an empty one ignores nothing.
 - Confusions with the same count are listed in the order of their labels' bytes.

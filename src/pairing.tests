@@ -24,6 +24,13 @@ test "a tie in overlap goes to a correct pair before closer edges" {
   expect pair(side([(10, 20, "a")]), predictions, 2).of_references == [1]
 }
 
+test "closeness adds the distance between the starts to that between the ends" {
+  // The winner has the further end, the further start, and then the furthest edge of all.
+  expect partners([(10, 20, "a")], [(5, 20, "a"), (10, 22, "a")]) == [1]
+  expect partners([(10, 20, "a")], [(9, 29, "a"), (7, 21, "a")]) == [1]
+  expect partners([(10, 20, "a")], [(7, 23, "a"), (10, 25, "a")]) == [1]
+}
+
 test "ranges that only touch aren't paired" {
   expect partners([(0, 1, "a")], [(1, 2, "a")]) == [none]
 }

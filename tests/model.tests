@@ -74,18 +74,21 @@ fn Document.fit(self, reference: Span, prediction: Span) -> Fit {
   }
 }
 
-// Overlap, correct pairs and pairs with the right label, in order of importance.
-type Worth = (Int, Int, Int)
+// Overlap, correct pairs, pairs with the right label and closeness, in order of importance.
+type Worth = (Int, Int, Int, Int)
 
 fn Document.worth(self, reference: Span, prediction: Span) -> Worth {
   is_correct = @fit(reference, prediction) == :correct
-  (@common(reference, prediction).size, Int(is_correct), Int(reference.label == prediction.label))
+  has_right_label = reference.label == prediction.label
+  distance =
+    @shift(reference.start, prediction.start).abs() + @shift(reference.end, prediction.end).abs()
+  (@common(reference, prediction).size, Int(is_correct), Int(has_right_label), -distance)
 }
 
-fn plus(a: Worth, b: Worth) -> Worth { (a.0 + b.0, a.1 + b.1, a.2 + b.2) }
+fn plus(a: Worth, b: Worth) -> Worth { (a.0 + b.0, a.1 + b.1, a.2 + b.2, a.3 + b.3) }
 
 fn best_worth(rows: [List<Worth>], used: [Int]) -> Worth {
-  row = rows.first() else return (0, 0, 0)
+  row = rows.first() else return (0, 0, 0, 0)
   var best = best_worth(rows[1..], used)
   for column, worth in row {
     if worth.0 == 0 or used.has(column) { continue }
@@ -112,7 +115,7 @@ test "the pairs are one to one, rightly judged, and as good as any others" (seed
   for_documents(seed, (document, edit _) => {
     report = document.report()
     pairs = document.pairs(report)
-    var total = (0, 0, 0)
+    var total = (0, 0, 0, 0)
     for pair in pairs {
       expect report.predictions[pair.at.1] == :paired(pair.at.0, pair.fit)
       expect pair.fit == document.fit(pair.reference, pair.prediction)
@@ -142,6 +145,16 @@ fn Document.taken_in(self, leftover: Span, taker: Span, partner: Span) -> Int {
   if count > @tolerance or count == @units(leftover.start, leftover.end).size { count } else { 0 }
 }
 
+// Whether the chosen range took in the most, and none that took in as much starts before it.
+fn Document.is_first_of_most(self, takers: [Span], amounts: [Int], chosen: Size) -> Bool {
+  for k, amount in amounts {
+    is_earlier = @shift(takers[chosen].start, takers[k].start) < 0
+    if amount > amounts[chosen] or (amount == amounts[chosen] and is_earlier) { return false }
+  }
+
+  true
+}
+
 test "each leftover is in the right category" (seed: u64) {
   for_documents(seed, (document, edit _) => {
     report = document.report()
@@ -157,7 +170,7 @@ test "each leftover is in the right category" (seed: u64) {
       } else {
         expect report.references[i] is :merged(j)
           and pairs.find_where(pair => pair.at.1 == j) is some(k)
-          and amounts[k] == most
+          and document.is_first_of_most(pairs.map(pair => pair.prediction), amounts, k)
       }
     }
 
@@ -172,7 +185,7 @@ test "each leftover is in the right category" (seed: u64) {
       } else {
         expect report.predictions[j] is :split(i)
           and pairs.find_where(pair => pair.at.0 == i) is some(k)
-          and amounts[k] == most
+          and document.is_first_of_most(pairs.map(pair => pair.reference), amounts, k)
       }
     }
   })
