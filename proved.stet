@@ -24,6 +24,25 @@ pub fn no_range_earns_credit_twice(
     and score.hits <= min(score.references, score.predictions)
 }
 
+// Strict scoring credits the correct pairs, and lenient scoring those with loose edges too.
+pub proof fn scores_follow_from_outcomes(
+  references: [Span],
+  predictions: [Span],
+  tolerance: Int,
+  ignore: [Region],
+) {
+  claim if compare(references, predictions, tolerance, ignore) returns report {
+    report.tally.strict().hits == report.references.count(each => each is :paired(_, :correct))
+      and report.tally.lenient().hits
+        == report.tally.strict().hits
+          + report.references.count(each => each is :paired(_, :loose_edges))
+      and report.tally.strict().references
+        == references.size - report.references.count(each => each is :ignored)
+      and report.tally.strict().predictions
+        == predictions.size - report.predictions.count(each => each is :ignored)
+  }
+}
+
 pub fn totals_are_sums(a: Tally, b: Tally) -> Tally {
   claim counts_add_up(a.counts, b.counts, result.counts)
   claim scores_add_up(a.strict(), b.strict(), result.strict())

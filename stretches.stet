@@ -76,6 +76,11 @@ pub fn compare(
       and result.tally.counts.prediction_count() == predictions.size
   }
 
+  // Each count is the number of outcomes in its category.
+  claim if succeeds {
+    result.tally.counts.are_of(result.references, result.predictions)
+  }
+
   // No range is in two pairs.
   claim if succeeds { outcomes.agree(result.references, result.predictions) }
 

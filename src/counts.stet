@@ -24,18 +24,16 @@ internal fn of_outcomes(
   predictions: [PredictionOutcome],
 ) -> Counts {
   proved require agree(references, predictions)
+  claim result.are_of(references, predictions)
   claim result.reference_count() == references.size
     and result.prediction_count() == predictions.size
 
   proof sides_have_as_many_pairs(references, predictions)
-  prove references.count(each => each is :paired(_, _))
-    == references.count(each => each is :paired(_, :correct))
-      + references.count(each => each is :paired(_, :loose_edges))
-      + references.count(each => each is :paired(_, :wrong_label))
-      + references.count(each => each is :paired(_, :wrong_label_and_edges))
-
   prove predictions.size
-    == predictions.count(each => each is :paired(_, _))
+    == predictions.count(each => each is :paired(_, :correct))
+      + predictions.count(each => each is :paired(_, :loose_edges))
+      + predictions.count(each => each is :paired(_, :wrong_label))
+      + predictions.count(each => each is :paired(_, :wrong_label_and_edges))
       + predictions.count(each => each is :split(_))
       + predictions.count(each => each is :invented)
       + predictions.count(each => each is :ignored)
@@ -79,6 +77,31 @@ internal fn Counts.score(self, hits: Int) -> Score {
     references: @pairs() + @merged + @missed,
     predictions: @pairs() + @split + @invented,
   }
+}
+
+// Whether each count is the number of outcomes in its category, on each side that has that
+// category.
+pub spec fn Counts.are_of(
+  self,
+  references: [ReferenceOutcome],
+  predictions: [PredictionOutcome],
+) -> Bool {
+  @correct == references.count(each => each is :paired(_, :correct))
+    and @loose_edges == references.count(each => each is :paired(_, :loose_edges))
+    and @wrong_label == references.count(each => each is :paired(_, :wrong_label))
+    and @wrong_label_and_edges
+      == references.count(each => each is :paired(_, :wrong_label_and_edges))
+    and @merged == references.count(each => each is :merged(_))
+    and @missed == references.count(each => each is :missed)
+    and @ignored_references == references.count(each => each is :ignored)
+    and @correct == predictions.count(each => each is :paired(_, :correct))
+    and @loose_edges == predictions.count(each => each is :paired(_, :loose_edges))
+    and @wrong_label == predictions.count(each => each is :paired(_, :wrong_label))
+    and @wrong_label_and_edges
+      == predictions.count(each => each is :paired(_, :wrong_label_and_edges))
+    and @split == predictions.count(each => each is :split(_))
+    and @invented == predictions.count(each => each is :invented)
+    and @ignored_predictions == predictions.count(each => each is :ignored)
 }
 
 // The references in all of the categories together, including those that were ignored.

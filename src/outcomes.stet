@@ -135,8 +135,14 @@ pub proof fn sides_have_as_many_pairs(
 ) {
   require agree(references, predictions)
   decreases references.size
-  claim references.count(each => each is :paired(_, _))
-    == predictions.count(each => each is :paired(_, _))
+  claim references.count(each => each is :paired(_, :correct))
+    == predictions.count(each => each is :paired(_, :correct))
+  claim references.count(each => each is :paired(_, :loose_edges))
+    == predictions.count(each => each is :paired(_, :loose_edges))
+  claim references.count(each => each is :paired(_, :wrong_label))
+    == predictions.count(each => each is :paired(_, :wrong_label))
+  claim references.count(each => each is :paired(_, :wrong_label_and_edges))
+    == predictions.count(each => each is :paired(_, :wrong_label_and_edges))
 
   if references.size > 0 {
     last = references.size - 1

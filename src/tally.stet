@@ -31,6 +31,7 @@ pub fn of_document(
   of_predictions: [PredictionOutcome],
 ) -> Tally {
   proved require agree(of_references, of_predictions)
+  claim result.counts.are_of(of_references, of_predictions)
   claim result.counts.reference_count() == of_references.size
   claim result.counts.prediction_count() == of_predictions.size
 
