@@ -34,6 +34,7 @@ pub fn solve(
   weight_of: fn(Size, Size) -> Weight,
 ) -> Assignment {
   claim result.column_of.size == options.size and result.row_of.size == column_count
+  claim result.keeps_to(options)
 
   var assignment = Assignment {
     column_of: List<Size?>.filled(options.size, none),
@@ -55,14 +56,21 @@ fn Assignment.place(
   options: [List<Size>],
   weight_of: fn(Size, Size) -> Weight,
 ) {
+  proved require @keeps_to(options)
+  claim @keeps_to(options)
+
   var ending = Move { cost: Weight {}, row: new_row, column: none }
   var queue = Heap<Claimed>(), reached = List<Size>()
   var row = new_row, cost_so_far = Weight {}
   loop {
+    invariant @keeps_to(options) and ending.keeps_to(options)
+
     cost_to_leave = cost_so_far.plus(@row_prices[row])
     if cost_to_leave < ending.cost { ending = Move { cost: cost_to_leave, row, column: none } }
 
     for column in options[row] {
+      invariant @keeps_to(options) and ending.keeps_to(options)
+
       cost = cost_to_leave.plus(@column_prices[column]).minus(weight_of(row, column))
       if cost >= ending.cost { continue }
       if @row_of[column] is none {
@@ -128,4 +136,18 @@ fn Assignment.best_move(self, column: Size) -> Move {
 
 fn Assignment.holder(self, column: Size) -> Size {
   @row_of[column] else panic("the search only goes through columns that are taken")
+}
+
+// Whether each column that a row has, or that a search has found for it, is one of its options.
+pub spec fn Assignment.keeps_to(self, options: [List<Size>]) -> Bool {
+  (every row, held in @column_of {
+    if held is some(column) { row < options.size and options[row].has(column) }
+  })
+    and every found in @best_moves {
+      if found is some(move) { move.keeps_to(options) }
+    }
+}
+
+spec fn Move.keeps_to(self, options: [List<Size>]) -> Bool {
+  if @column is some(column) { @row < options.size and options[@row].has(column) } else { true }
 }

@@ -59,6 +59,7 @@ pub fn Side.new(take marks: List<Mark>) -> Side {
 pub fn Side.neighbors(self, other: Side) -> List<List<Size>> {
   claim result.size == @marks.size
   claim every i, mark in @marks { lists_all(result[i], mark, other.marks) }
+  claim every i, mark in @marks { lists_only(result[i], mark, other.marks) }
 
   var neighbors = List.filled(@marks.size, List<Size>())
 
@@ -69,6 +70,9 @@ pub fn Side.neighbors(self, other: Side) -> List<List<Size>> {
     invariant every k in 0..at {
       lists_all(neighbors[@order[k]], @marks[@order[k]], other.marks)
     }
+
+    invariant at == @order.size or other.have_started(open, @marks[@order[at]].start)
+    invariant every i, mark in @marks { lists_only(neighbors[i], mark, other.marks) }
 
     mark = @marks[index]
     next = other.advance(edit open, next, mark.start)
@@ -81,7 +85,10 @@ pub fn Side.neighbors(self, other: Side) -> List<List<Size>> {
 // Moves a sweep on to a position, and returns how many marks have started by then.
 fn Side.advance(self, edit open: List<Size>, started: Size, position: Int) -> Size {
   proved require started <= @order.size and @has_open(open, started, position)
+  proved require @have_started(open, position)
   claim result <= @order.size and @has_open(open, result, position)
+  claim @have_started(open, position) and every index in open { @marks[index].end > position }
+  claim result == @order.size or @marks[@order[result]].start > position
 
   var next = started
   while next < @order.size and @marks[@order[next]].start <= position {
@@ -96,7 +103,9 @@ fn Side.advance(self, edit open: List<Size>, started: Size, position: Int) -> Si
 // The marks that are open where `mark` starts, and then those that start inside it.
 fn Side.overlapping(self, mark: Mark, open: [Size], started: Size) -> List<Size> {
   proved require started <= @order.size and @has_open(open, started, mark.start)
-  claim lists_all(result, mark, @marks)
+  proved require started == @order.size or @marks[@order[started]].start > mark.start
+  proved require lists_only(open, mark, @marks)
+  claim lists_all(result, mark, @marks) and lists_only(result, mark, @marks)
 
   var found = copy open, next = started
   while next < @order.size and @marks[@order[next]].start < mark.end {
@@ -116,6 +125,16 @@ spec fn Side.has_open(self, open: [Size], count: Int, position: Int) -> Bool {
   every k, index in @order {
     if k < count and @marks[index].end > position { open.has(index) }
   }
+}
+
+// Whether each of these marks starts at or before a position.
+spec fn Side.have_started(self, indexes: [Size], position: Int) -> Bool {
+  every index in indexes { index < @marks.size and @marks[index].start <= position }
+}
+
+// Whether each of `indexes` is one of the others that overlaps a mark.
+pub spec fn lists_only(indexes: [Size], mark: Mark, others: [Mark]) -> Bool {
+  every j in indexes { j < others.size and overlap(mark, others[j]) > 0 }
 }
 
 // Whether `indexes` includes each of the others that overlaps a mark.

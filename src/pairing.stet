@@ -25,6 +25,9 @@ pub fn pair(references: Side, predictions: Side, tolerance: Int) -> Pairing {
   claim points_back(result.of_references, result.of_predictions)
   claim points_back(result.of_predictions, result.of_references)
   claim is_best(references.marks, predictions.marks, result.of_references)
+  claim every i, partner in result.of_references {
+    if partner is some(j) { overlap(references.marks[i], predictions.marks[j]) > 0 }
+  }
 
   options = references.neighbors(predictions)
   order = placing_order(references, predictions, options)
