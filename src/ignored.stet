@@ -1,18 +1,29 @@
 // The regions that aren't scored. They're cut out of the document, and what's left closes up, so
 // that no length, overlap or distance between edges includes any of them.
+part proofs/ignored
 
 // From `start` up to but not including `end`.
 pub data Region { start: Int, end: Int }
 
-// The cuts are in order, and neither overlap nor touch.
-pub type Ignored { cuts: List<Cut> }
+// The cuts are in order, neither overlap nor touch, and hold just the units that the regions do.
+pub type Ignored { cuts: List<Cut>, pub readonly regions: ProofOnly<List<Region>> }
+  claim are_apart(@cuts) and have_running_totals(@cuts)
+  claim every unit: Int { is_cut(@cuts, unit) == is_ignored(@regions, unit) }
 
 // `removed` is the length of this cut and all those before it.
 data Cut { start: Int, end: Int, removed: i128 }
 
 pub fn Ignored.new(regions: [Region]) -> Ignored {
+  claim result.regions == regions
+
   var cuts = List<Cut>(), removed = i128(0)
-  for region in regions.sorted_by(region => region.start) {
+  sorted = regions.sorted_by(region => region.start)
+  for at, region in sorted {
+    invariant are_apart(cuts) and have_running_totals(cuts)
+    invariant removed == removed_by(cuts, cuts.size)
+    invariant cuts.is_empty() or at == sorted.size or cuts[cuts.size - 1].start <= sorted[at].start
+    invariant every unit: Int { is_cut(cuts, unit) == is_ignored(sorted[..at], unit) }
+
     if region.end <= region.start { continue }
     if edit cuts.last() is some(last) and region.start <= last.end {
       if region.end <= last.end { continue }
@@ -24,11 +35,14 @@ pub fn Ignored.new(regions: [Region]) -> Ignored {
     }
   }
 
-  Ignored { cuts }
+  Ignored { cuts, regions: proof_only(regions) }
 }
 
 // Where a position is once the regions have been cut out.
 pub fn Ignored.closed_up(self, position: Int) -> Int {
+  claim result == position_once_cut(@regions, position)
+
+  proof counts_up_to(self, @cuts.partition_point(cut => cut.start < position), position)
   cut = @last_starting_before(position) else return position
   Int(max(position, cut.end) - cut.removed)
 }
@@ -42,4 +56,22 @@ pub fn Ignored.nearly_covers(self, start: Int, end: Int, tolerance: Int) -> Bool
 
 fn Ignored.last_starting_before(self, position: Int) -> Cut? {
   @cuts.get(@cuts.partition_point(cut => cut.start < position) - 1)
+}
+
+pub spec fn is_ignored(regions: [Region], unit: Int) -> Bool {
+  any region in regions { region.start <= unit < region.end }
+}
+
+// How many of the units in from..to aren't ignored.
+pub spec fn kept_units(regions: [Region], from: Int, to: Int) -> Int {
+  decreases to - from
+  claim 0 <= result <= max(to - from, 0)
+
+  if to <= from { return 0 }
+  kept_units(regions, from, to - 1) + Int(not is_ignored(regions, to - 1))
+}
+
+// The lowest position stays where it is, and the units that are kept follow it with no gaps.
+pub spec fn position_once_cut(regions: [Region], position: Int) -> Int {
+  Int.min_value() + kept_units(regions, Int.min_value(), position)
 }
