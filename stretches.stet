@@ -122,6 +122,8 @@ fn has_no_length(span: Span) -> Bool { span.end <= span.start }
 fn is_backward(region: Region) -> Bool { region.end < region.start }
 
 fn marks_of(spans: [Span], regions: Ignored, tolerance: Int) -> List<Mark> {
+  proved require tolerance >= 0 and every span in spans { span.start < span.end }
+
   spans.map(span => Mark {
     start: regions.closed_up(span.start),
     end: regions.closed_up(span.end),

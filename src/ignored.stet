@@ -49,6 +49,18 @@ pub fn Ignored.closed_up(self, position: Int) -> Int {
 
 // Whether a range overlaps a region, and neither edge sticks out of it by more than the tolerance.
 pub fn Ignored.nearly_covers(self, start: Int, end: Int, tolerance: Int) -> Bool {
+  proved require start < end and tolerance >= 0
+  claim result == is_nearly_ignored(@regions, start, end, tolerance)
+
+  spec limit = min(start + tolerance + 1, end)
+  proof last_cut_decides(
+    self,
+    @cuts.partition_point(cut => cut.start < limit),
+    start,
+    end,
+    tolerance,
+  )
+
   // Of the cuts that start early enough, the last one reaches furthest.
   cut = @last_starting_before(Int(min(i128(start) + tolerance + 1, end))) else return false
   start < cut.end and i128(end) - cut.end <= tolerance
@@ -74,4 +86,18 @@ pub spec fn kept_units(regions: [Region], from: Int, to: Int) -> Int {
 // The lowest position stays where it is, and the units that are kept follow it with no gaps.
 pub spec fn position_once_cut(regions: [Region], position: Int) -> Int {
   Int.min_value() + kept_units(regions, Int.min_value(), position)
+}
+
+// Whether some unbroken run of a range's units is ignored, and comes within the tolerance of both
+// its edges.
+pub spec fn is_nearly_ignored(regions: [Region], start: Int, end: Int, tolerance: Int) -> Bool {
+  any from in start..end {
+    any to in from + 1..=end {
+      from - start <= tolerance and end - to <= tolerance and is_all_ignored(regions, from, to)
+    }
+  }
+}
+
+pub spec fn is_all_ignored(regions: [Region], from: Int, to: Int) -> Bool {
+  every unit in from..to { is_ignored(regions, unit) }
 }

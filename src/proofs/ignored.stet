@@ -30,7 +30,7 @@ pub proof fn kept_units_add_up(regions: [Region], from: Int, middle: Int, to: In
 }
 
 pub proof fn none_are_kept(regions: [Region], from: Int, to: Int) {
-  require every unit in from..to { is_ignored(regions, unit) }
+  require is_all_ignored(regions, from, to)
   decreases to - from
   claim kept_units(regions, from, to) == 0
 
@@ -74,4 +74,42 @@ proof fn counts_up_to(ignored: Ignored, count: Int, position: Int) {
     kept_units_add_up(regions, Int.min_value(), cut.start, position)
     kept_units_add_up(regions, cut.start, end, position)
   }
+}
+
+// Of the `count` cuts that start early enough to excuse a range, only the last has to be tried.
+proof fn last_cut_decides(ignored: Ignored, count: Int, start: Int, end: Int, tolerance: Int) {
+  spec cuts = ignored.cuts
+  spec regions = ignored.regions
+  spec limit = min(start + tolerance + 1, end)
+
+  require 0 <= count <= cuts.size, Int.min_value() <= start < end <= Int.max_value(), tolerance >= 0
+  require count == 0 or cuts[count - 1].start < limit
+  require count == cuts.size or limit <= cuts[count].start
+
+  claim is_nearly_ignored(regions, start, end, tolerance)
+    == (count > 0 and start < cuts[count - 1].end and end - cuts[count - 1].end <= tolerance)
+
+  if count > 0 and start < cuts[count - 1].end and end - cuts[count - 1].end <= tolerance {
+    cut = cuts[count - 1]
+    prove is_all_ignored(regions, max(start, cut.start), min(end, cut.end))
+  } else {
+    prove every from in start..limit {
+      every to in from + 1..=end {
+        if is_all_ignored(regions, from, to) { count > 0 and to <= cuts[count - 1].end }
+      }
+    } by {
+      run_is_in_one_cut(ignored, from, to)
+    }
+  }
+}
+
+// Cuts don't touch, so the unit after each one is kept.
+proof fn run_is_in_one_cut(ignored: Ignored, from: Int, to: Int) {
+  require Int.min_value() <= from < to <= Int.max_value()
+  claim if is_all_ignored(ignored.regions, from, to) {
+    any cut in ignored.cuts { cut.start <= from and to <= cut.end }
+  }
+
+  prove every cut in ignored.cuts { not is_ignored(ignored.regions, cut.end) }
+  prove if is_all_ignored(ignored.regions, from, to) { is_ignored(ignored.regions, from) }
 }
