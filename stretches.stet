@@ -7,9 +7,12 @@ import ./src/counts
 import ./src/habits
 import ./src/ignored { Ignored }
 import ./src/marks { Mark, Side }
-import ./src/optimal
 import ./src/outcomes
 import ./src/pairing
+import ./src/proofs/marks_of_spans {
+  are_marks_of, best_pairing_shares_most, pairs_measure_the_same,
+}
+import ./src/rules
 import ./src/summary as tables
 import ./src/tally
 
@@ -86,15 +89,16 @@ pub fn compare(
 
   // No other pairing has more overlap outside the ignored regions.
   claim if succeeds {
-    optimal.is_best(
-      marks_of(references, Ignored(ignore), tolerance),
-      marks_of(predictions, Ignored(ignore), tolerance),
-      result.references.map(outcome => if outcome is :paired(index, _) {
-        some(index)
-      } else {
-        none
-      }),
-    )
+    rules.shares_most(references, predictions, ignore, rules.partners(result.references))
+  }
+
+  // A pair overlaps, and its fit follows from its labels and edges.
+  claim if succeeds {
+    every i, outcome in result.references {
+      if outcome is :paired(j, fit) {
+        rules.is_fair_pair(references[i], predictions[j], fit, tolerance, ignore)
+      }
+    }
   }
 
   if tolerance < 0 { fail :negative_tolerance }
@@ -111,6 +115,13 @@ pub fn compare(
   of_references = outcomes.of_references(expected, found, pairs, tolerance)
   of_predictions = outcomes.of_predictions(expected, found, pairs, tolerance)
   summed = tally.of_document(expected.marks, found.marks, of_references, of_predictions)
+
+  proof pairs_measure_the_same(expected.marks, found.marks, references, predictions, ignore)
+  prove rules.partners(of_references) == pairs.of_references
+  proof best_pairing_shares_most(
+    expected.marks, found.marks, references, predictions, ignore, pairs.of_references,
+  )
+
   Report { references: of_references, predictions: of_predictions, tally: summed }
 }
 
@@ -123,6 +134,7 @@ fn is_backward(region: Region) -> Bool { region.end < region.start }
 
 fn marks_of(spans: [Span], regions: Ignored, tolerance: Int) -> List<Mark> {
   proved require tolerance >= 0 and every span in spans { span.start < span.end }
+  claim are_marks_of(result, spans, regions.regions)
 
   spans.map(span => Mark {
     start: regions.closed_up(span.start),

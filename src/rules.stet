@@ -1,0 +1,69 @@
+// What `compare` promises, in terms of the ranges and regions that the caller gave. Lengths are
+// found by counting units, so that these rules share nothing with the code that they judge.
+import ../stretches { Span }
+import ./ignored { Region, kept_units }
+import ./optimal { is_one_to_one }
+import ./outcomes { ReferenceOutcome }
+import ./pairing { Fit }
+
+// How many units are in both ranges, and aren't ignored.
+pub spec fn shared_units(a: Span, b: Span, ignore: [Region]) -> Int {
+  kept_units(ignore, max(a.start, b.start), min(a.end, b.end))
+}
+
+// How many units that aren't ignored lie between two edges. It's negative if `to` comes first.
+pub spec fn shift(from: Int, to: Int, ignore: [Region]) -> Int {
+  kept_units(ignore, from, to) - kept_units(ignore, to, from)
+}
+
+// Whether two ranges overlap, and the fit says just what's wrong with the label and the edges.
+pub spec fn is_fair_pair(
+  reference: Span,
+  prediction: Span,
+  fit: Fit,
+  tolerance: Int,
+  ignore: [Region],
+) -> Bool {
+  has_right_label = reference.label == prediction.label
+  has_right_edges = -tolerance <= shift(reference.start, prediction.start, ignore) <= tolerance
+    and -tolerance <= shift(reference.end, prediction.end, ignore) <= tolerance
+
+  shared_units(reference, prediction, ignore) > 0
+    and (fit is :correct | :loose_edges) == has_right_label
+    and (fit is :correct | :wrong_label) == has_right_edges
+}
+
+pub spec fn partners(outcomes: [ReferenceOutcome]) -> List<Size?> {
+  outcomes.map(outcome => if outcome is :paired(index, _) { some(index) } else { none })
+}
+
+pub spec fn total_shared(
+  references: [Span],
+  predictions: [Span],
+  ignore: [Region],
+  partners: [Size?],
+) -> Int {
+  if partners.is_empty() { return 0 }
+  i = partners.size - 1
+  earlier = total_shared(references, predictions, ignore, partners[..i])
+  if partners[i] is some(j) and i < references.size and j < predictions.size {
+    earlier + shared_units(references[i], predictions[j], ignore)
+  } else {
+    earlier
+  }
+}
+
+// Whether no way of pairing the ranges one to one has more units in common than this one.
+pub spec fn shares_most(
+  references: [Span],
+  predictions: [Span],
+  ignore: [Region],
+  partners: [Size?],
+) -> Bool {
+  every other: List<Size?> {
+    if is_one_to_one(other, references.size, predictions.size) {
+      total_shared(references, predictions, ignore, other)
+        <= total_shared(references, predictions, ignore, partners)
+    }
+  }
+}
