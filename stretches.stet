@@ -5,7 +5,7 @@ pub module
 
 import ./src/counts
 import ./src/habits
-import ./src/ignored { Ignored }
+import ./src/ignored { Ignored, is_all_ignored, is_nearly_ignored }
 import ./src/marks { Mark, Side }
 import ./src/outcomes
 import ./src/pairing
@@ -101,6 +101,30 @@ pub fn compare(
     }
   }
 
+  // A range that's wholly inside the ignored regions is ignored, so it's in no pair and no score.
+  claim if succeeds {
+    (every i, span in references {
+      if is_all_ignored(ignore, span.start, span.end) { result.references[i] is :ignored }
+    })
+      and every j, span in predictions {
+        if is_all_ignored(ignore, span.start, span.end) { result.predictions[j] is :ignored }
+      }
+  }
+
+  // A leftover is ignored just if it sticks out of a region by no more than the tolerance.
+  claim if succeeds {
+    (every i, span in references {
+      result.references[i] is :paired(_, _)
+        or (result.references[i] is :ignored)
+          == is_nearly_ignored(ignore, span.start, span.end, tolerance)
+    })
+      and every j, span in predictions {
+        result.predictions[j] is :paired(_, _)
+          or (result.predictions[j] is :ignored)
+            == is_nearly_ignored(ignore, span.start, span.end, tolerance)
+      }
+  }
+
   if tolerance < 0 { fail :negative_tolerance }
 
   // A span with no length overlaps nothing, so even a perfect prediction of it would be an error.
@@ -135,6 +159,17 @@ fn is_backward(region: Region) -> Bool { region.end < region.start }
 fn marks_of(spans: [Span], regions: Ignored, tolerance: Int) -> List<Mark> {
   proved require tolerance >= 0 and every span in spans { span.start < span.end }
   claim are_marks_of(result, spans, regions.regions)
+  claim every i, span in spans {
+    result[i].is_excusable == is_nearly_ignored(regions.regions, span.start, span.end, tolerance)
+  }
+
+  claim every i, span in spans {
+    if is_all_ignored(regions.regions, span.start, span.end) {
+      result[i].is_excusable and result[i].start == result[i].end
+    }
+  } by {
+    ignored.ignored_range_vanishes(regions.regions, span.start, span.end, tolerance)
+  }
 
   spans.map(span => Mark {
     start: regions.closed_up(span.start),

@@ -30,7 +30,8 @@ pub fn of_references(
       :paired(j, how) => pairs.of_references[i] == j
         and j < predictions.marks.size
         and how == fit(references.marks[i], predictions.marks[j], tolerance)
-      else => pairs.of_references[i] is none
+      else =>
+        pairs.of_references[i] is none and (outcome is :ignored) == references.marks[i].is_excusable
     }
   }
 
@@ -64,6 +65,7 @@ pub fn of_predictions(
         and i < references.marks.size
         and how == fit(references.marks[i], predictions.marks[j], tolerance)
       else => pairs.of_predictions[j] is none
+        and (outcome is :ignored) == predictions.marks[j].is_excusable
     }
   }
 

@@ -29,7 +29,7 @@ pub proof fn kept_units_add_up(regions: [Region], from: Int, middle: Int, to: In
   if middle < to { kept_units_add_up(regions, from, middle, to - 1) }
 }
 
-pub proof fn none_are_kept(regions: [Region], from: Int, to: Int) {
+proof fn none_are_kept(regions: [Region], from: Int, to: Int) {
   require is_all_ignored(regions, from, to)
   decreases to - from
   claim kept_units(regions, from, to) == 0
@@ -112,4 +112,13 @@ proof fn run_is_in_one_cut(ignored: Ignored, from: Int, to: Int) {
 
   prove every cut in ignored.cuts { not is_ignored(ignored.regions, cut.end) }
   prove if is_all_ignored(ignored.regions, from, to) { is_ignored(ignored.regions, from) }
+}
+
+pub proof fn ignored_range_vanishes(regions: [Region], start: Int, end: Int, tolerance: Int) {
+  require Int.min_value() <= start < end, tolerance >= 0, is_all_ignored(regions, start, end)
+  claim position_once_cut(regions, start) == position_once_cut(regions, end)
+  claim is_nearly_ignored(regions, start, end, tolerance)
+
+  none_are_kept(regions, start, end)
+  kept_units_add_up(regions, Int.min_value(), start, end)
 }
