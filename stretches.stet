@@ -10,7 +10,7 @@ import ./src/marks { Mark, Side }
 import ./src/outcomes
 import ./src/pairing
 import ./src/proofs/marks_of_spans {
-  are_marks_of, best_pairing_shares_most, pairs_measure_the_same,
+  are_marks_of, best_pairing_shares_most, leftovers_measure_the_same, pairs_measure_the_same,
 }
 import ./src/rules
 import ./src/summary as tables
@@ -89,7 +89,12 @@ pub fn compare(
 
   // No other pairing has more overlap outside the ignored regions.
   claim if succeeds {
-    rules.shares_most(references, predictions, ignore, rules.partners(result.references))
+    rules.shares_most(
+      references,
+      predictions,
+      ignore,
+      rules.partners_of_references(result.references),
+    )
   }
 
   // A pair overlaps, and its fit follows from its labels and edges.
@@ -125,6 +130,39 @@ pub fn compare(
       }
   }
 
+  // Any other leftover is merged or split just if a paired range took in more of it than a graze.
+  claim if succeeds {
+    every i, outcome in result.references {
+      if outcome is :merged(_) | :missed {
+        rules.names_its_absorber(
+          references[i],
+          rules.merged_into(outcome),
+          predictions,
+          rules.partners_of_predictions(result.predictions),
+          references,
+          tolerance,
+          ignore,
+        )
+      }
+    }
+  }
+
+  claim if succeeds {
+    every j, outcome in result.predictions {
+      if outcome is :split(_) | :invented {
+        rules.names_its_absorber(
+          predictions[j],
+          rules.split_from(outcome),
+          references,
+          rules.partners_of_references(result.references),
+          predictions,
+          tolerance,
+          ignore,
+        )
+      }
+    }
+  }
+
   if tolerance < 0 { fail :negative_tolerance }
 
   // A span with no length overlaps nothing, so even a perfect prediction of it would be an error.
@@ -141,7 +179,14 @@ pub fn compare(
   summed = tally.of_document(expected.marks, found.marks, of_references, of_predictions)
 
   proof pairs_measure_the_same(expected.marks, found.marks, references, predictions, ignore)
-  prove rules.partners(of_references) == pairs.of_references
+  prove rules.partners_of_references(of_references) == pairs.of_references
+  prove rules.partners_of_predictions(of_predictions) == pairs.of_predictions
+  proof leftovers_measure_the_same(
+    expected.marks, found.marks, references, predictions, ignore, pairs.of_predictions,
+  )
+  proof leftovers_measure_the_same(
+    found.marks, expected.marks, predictions, references, ignore, pairs.of_references,
+  )
   proof best_pairing_shares_most(
     expected.marks, found.marks, references, predictions, ignore, pairs.of_references,
   )

@@ -1,7 +1,8 @@
 // Puts each range in its category, once the pairs are known.
-import ./marks { Mark, Side, overlap }
+import ./marks { Mark, Side, lists_all, lists_only, overlap }
 import ./optimal { Pairing }
 import ./pairing { Fit, fit }
+import ./rules { is_absorber, merged_into, split_from }
 
 // What became of a reference range. Each number is an index into the predictions.
 pub type ReferenceOutcome =
@@ -35,6 +36,17 @@ pub fn of_references(
     }
   }
 
+  claim every i, mark in references.marks {
+    if result[i] is :merged(_) | :missed {
+      is_absorber(
+        merged_into(result[i]),
+        amounts_beyond(mark, predictions.marks, pairs.of_predictions, references.marks),
+        max(mark.end - mark.start, 0),
+        tolerance,
+      )
+    }
+  }
+
   neighbors = references.neighbors(predictions)
   List<ReferenceOutcome>.filled_by(references.marks.size, index => {
     mark = references.marks[index]
@@ -43,10 +55,14 @@ pub fn of_references(
     }
 
     if mark.is_excusable { return :ignored }
-    other = absorber(mark, neighbors[index], tolerance, each => {
-      (predictions.marks[each], partner_of(each, pairs.of_predictions, references))
-    })
-
+    other = absorber(
+      mark,
+      neighbors[index],
+      predictions.marks,
+      pairs.of_predictions,
+      references.marks,
+      tolerance,
+    )
     if other is some(prediction) { :merged(prediction) } else { :missed }
   })
 }
@@ -69,6 +85,17 @@ pub fn of_predictions(
     }
   }
 
+  claim every j, mark in predictions.marks {
+    if result[j] is :split(_) | :invented {
+      is_absorber(
+        split_from(result[j]),
+        amounts_beyond(mark, references.marks, pairs.of_references, predictions.marks),
+        max(mark.end - mark.start, 0),
+        tolerance,
+      )
+    }
+  }
+
   neighbors = predictions.neighbors(references)
   List<PredictionOutcome>.filled_by(predictions.marks.size, index => {
     mark = predictions.marks[index]
@@ -77,18 +104,16 @@ pub fn of_predictions(
     }
 
     if mark.is_excusable { return :ignored }
-    other = absorber(mark, neighbors[index], tolerance, each => {
-      (references.marks[each], partner_of(each, pairs.of_references, predictions))
-    })
-
+    other = absorber(
+      mark,
+      neighbors[index],
+      references.marks,
+      pairs.of_references,
+      predictions.marks,
+      tolerance,
+    )
     if other is some(reference) { :split(reference) } else { :invented }
   })
-}
-
-fn partner_of(neighbor: Size, partners: [Size?], side: Side) -> Mark {
-  side.marks[
-    partners[neighbor] else panic("a leftover would have been paired with a free neighbor")
-  ]
 }
 
 // The neighbor that took in most of a leftover mark, if any did. Only the part that's beyond the
@@ -97,12 +122,23 @@ fn partner_of(neighbor: Size, partners: [Size?], side: Side) -> Mark {
 fn absorber(
   leftover: Mark,
   neighbors: [Size],
+  others: [Mark],
+  partners: [Size?],
+  own: [Mark],
   tolerance: Int,
-  with_partner: fn(Size) -> (Mark, Mark),
 ) -> Size? {
+  proved require lists_all(neighbors, leftover, others) and lists_only(neighbors, leftover, others)
+  spec amounts = amounts_beyond(leftover, others, partners, own)
+  claim is_absorber(result, amounts, max(leftover.end - leftover.start, 0), tolerance)
+
   var best: Size? = none, most = i128(0)
-  for index in neighbors {
-    (neighbor, partner) = with_partner(index)
+  for at, index in neighbors {
+    invariant if best is some(j) { j < amounts.size and 0 < amounts[j] == most } else { most == 0 }
+    invariant every j in neighbors[..at] { amounts[j] <= most }
+
+    neighbor = others[index]
+    partner =
+      own[partners[index] else panic("a leftover would have been paired with a free neighbor")]
     common = Mark {
       ..leftover,
       start: max(leftover.start, neighbor.start),
@@ -114,6 +150,27 @@ fn absorber(
   }
 
   if most > tolerance or most == leftover.length() { best } else { none }
+}
+
+// For each of the other side's marks, how much of a leftover it covers beyond its own partner.
+pub spec fn amounts_beyond(
+  leftover: Mark,
+  others: [Mark],
+  partners: [Size?],
+  own: [Mark],
+) -> List<Int> {
+  claim result.size == others.size
+  claim every j, other in others { 0 <= result[j] <= overlap(leftover, other) }
+
+  range_list(0, others.size).map(j => {
+    if 0 <= j < others.size and partners.get(j) is some(some(k)) and k < own.size {
+      start = max(leftover.start, others[j].start)
+      end = min(leftover.end, others[j].end)
+      max(end - start, 0) - max(min(end, own[k].end) - max(start, own[k].start), 0)
+    } else {
+      0
+    }
+  })
 }
 
 // Whether the two sides name the same pairs, with the same fits. Each range has one outcome, so

@@ -3,7 +3,7 @@
 import ../stretches { Span }
 import ./ignored { Region, kept_units }
 import ./optimal { is_one_to_one }
-import ./outcomes { ReferenceOutcome }
+import ./outcomes { PredictionOutcome, ReferenceOutcome }
 import ./pairing { Fit }
 
 // How many units are in both ranges, and aren't ignored.
@@ -33,7 +33,11 @@ pub spec fn is_fair_pair(
     and (fit is :correct | :wrong_label) == has_right_edges
 }
 
-pub spec fn partners(outcomes: [ReferenceOutcome]) -> List<Size?> {
+pub spec fn partners_of_references(outcomes: [ReferenceOutcome]) -> List<Size?> {
+  outcomes.map(outcome => if outcome is :paired(index, _) { some(index) } else { none })
+}
+
+pub spec fn partners_of_predictions(outcomes: [PredictionOutcome]) -> List<Size?> {
   outcomes.map(outcome => if outcome is :paired(index, _) { some(index) } else { none })
 }
 
@@ -66,4 +70,62 @@ pub spec fn shares_most(
         <= total_shared(references, predictions, ignore, partners)
     }
   }
+}
+
+pub spec fn merged_into(outcome: ReferenceOutcome) -> Size? {
+  if outcome is :merged(index) { some(index) } else { none }
+}
+
+pub spec fn split_from(outcome: PredictionOutcome) -> Size? {
+  if outcome is :split(index) { some(index) } else { none }
+}
+
+// Whether a leftover names the range that took in most of it, or none if they all just grazed it.
+// `partners` has, for each of the other side's ranges, its partner on the leftover's own side.
+pub spec fn names_its_absorber(
+  leftover: Span,
+  named: Size?,
+  others: [Span],
+  partners: [Size?],
+  own: [Span],
+  tolerance: Int,
+  ignore: [Region],
+) -> Bool {
+  amounts = units_beyond(leftover, others, partners, own, ignore)
+  is_absorber(named, amounts, kept_units(ignore, leftover.start, leftover.end), tolerance)
+}
+
+// For each of the other side's ranges, the units that it shares with a leftover and not with its
+// own partner. A range that has no partner takes in nothing.
+pub spec fn units_beyond(
+  leftover: Span,
+  others: [Span],
+  partners: [Size?],
+  own: [Span],
+  ignore: [Region],
+) -> List<Int> {
+  range_list(0, others.size).map(j => {
+    if 0 <= j < others.size and partners.get(j) is some(some(k)) and k < own.size {
+      start = max(leftover.start, others[j].start)
+      end = min(leftover.end, others[j].end)
+      kept_units(ignore, start, end)
+        - kept_units(ignore, max(start, own[k].start), min(end, own[k].end))
+    } else {
+      0
+    }
+  })
+}
+
+pub spec fn is_absorber(named: Size?, amounts: [Int], length: Int, tolerance: Int) -> Bool {
+  if named is some(j) {
+    j < amounts.size
+      and is_more_than_a_graze(amounts[j], length, tolerance)
+      and every amount in amounts { amount <= amounts[j] }
+  } else {
+    every amount in amounts { not is_more_than_a_graze(amount, length, tolerance) }
+  }
+}
+
+spec fn is_more_than_a_graze(amount: Int, length: Int, tolerance: Int) -> Bool {
+  amount > 0 and (amount > tolerance or amount == length)
 }

@@ -1,9 +1,10 @@
 // Why measuring marks gives the same answers as counting the units of their spans.
 import ../../stretches { Span }
-import ../ignored { Region, kept_units_add_up, position_once_cut }
+import ../ignored { Region, kept_units, kept_units_add_up, position_once_cut }
 import ../marks { Mark, overlap }
 import ../optimal { is_best, total_overlap }
-import ../rules { shared_units, shares_most, shift, total_shared }
+import ../outcomes { amounts_beyond }
+import ../rules { shared_units, shares_most, shift, total_shared, units_beyond }
 
 pub spec fn is_mark_of(mark: Mark, span: Span, ignore: [Region]) -> Bool {
   mark.start == position_once_cut(ignore, span.start)
@@ -95,5 +96,30 @@ pub proof fn best_pairing_shares_most(
     total_overlap(expected, found, other) == total_shared(references, predictions, ignore, other)
   } by {
     totals_are_the_same(expected, found, references, predictions, ignore, other)
+  }
+}
+
+// Cutting keeps positions in order, so it can be done before or after ranges are intersected.
+pub proof fn leftovers_measure_the_same(
+  own_marks: [Mark],
+  other_marks: [Mark],
+  own: [Span],
+  others: [Span],
+  ignore: [Region],
+  partners: [Size?],
+) {
+  require are_marks_of(own_marks, own, ignore), are_marks_of(other_marks, others, ignore)
+  claim every i, span in own {
+    amounts_beyond(own_marks[i], other_marks, partners, own_marks)
+        == units_beyond(span, others, partners, own, ignore)
+      and max(own_marks[i].end - own_marks[i].start, 0) == kept_units(ignore, span.start, span.end)
+  }
+
+  prove every from: Int {
+    every to: Int {
+      position_once_cut(ignore, to) - position_once_cut(ignore, from) == shift(from, to, ignore)
+    }
+  } by {
+    shift_is_kept(from, to, ignore)
   }
 }
