@@ -1,5 +1,5 @@
 // Laws about several calls. This file is only here for its proofs, and users can't import it.
-import ./stretches { Counts, Score, Span, Region, Tally, compare }
+import ./stretches { Counts, Score, Shifts, Span, Region, Tally, compare }
 
 // Both scores divide by the same numbers, so more hits is a higher score.
 pub proof fn lenient_is_never_below_strict(tally: Tally) {
@@ -47,10 +47,32 @@ pub fn totals_are_sums(a: Tally, b: Tally) -> Tally {
   claim counts_add_up(a.counts, b.counts, result.counts)
   claim scores_add_up(a.strict(), b.strict(), result.strict())
   claim scores_add_up(a.lenient(), b.lenient(), result.lenient())
+  claim shifts_add_up(a.starts, b.starts, result.starts)
+  claim shifts_add_up(a.ends, b.ends, result.ends)
+  claim every labels: (Text, Text) {
+    result.times_confused(labels) == a.times_confused(labels) + b.times_confused(labels)
+  }
 
   var total = copy a
   total.add(b)
   total
+}
+
+pub proof fn a_total_starts_from_nothing() {
+  claim Tally().counts.reference_count() == 0 and Tally().counts.prediction_count() == 0
+  claim is_nothing(Tally().starts) and is_nothing(Tally().ends)
+  claim every labels: (Text, Text) { Tally().times_confused(labels) == 0 }
+}
+
+spec fn is_nothing(shifts: Shifts) -> Bool {
+  shifts.early == 0 and shifts.exact == 0 and shifts.late == 0 and shifts.total == 0
+}
+
+spec fn shifts_add_up(a: Shifts, b: Shifts, sum: Shifts) -> Bool {
+  sum.early == a.early + b.early
+    and sum.exact == a.exact + b.exact
+    and sum.late == a.late + b.late
+    and sum.total == a.total + b.total
 }
 
 spec fn scores_add_up(a: Score, b: Score, sum: Score) -> Bool {

@@ -15,6 +15,7 @@ pub type Tally {
   // The pairs with a wrong label, by the reference's label and then the prediction's.
   confused: Map<(Text, Text), Int> = Map(),
 }
+  claim every _, count in @confused { count > 0 }
 
 // How many references with one label were paired with a prediction that has another.
 pub data Confusion { reference: Text, prediction: Text, count: Int }
@@ -63,6 +64,10 @@ pub fn of_document(
 
 // Adds another document's tally, or another total.
 pub fn Tally.add(edit self, other: Tally) {
+  claim every labels: (Text, Text) {
+    @times_confused(labels) == (old self).times_confused(labels) + other.times_confused(labels)
+  }
+
   @counts = @counts.plus(other.counts)
   @starts = @starts.plus(other.starts)
   @ends = @ends.plus(other.ends)
@@ -77,6 +82,23 @@ pub fn Tally.lenient(self) -> Score { @counts.score(@counts.correct + @counts.lo
 
 // The table of confused labels, commonest first, and then in the order of their labels' bytes.
 pub fn Tally.confusions(self) -> List<Confusion> {
+  claim every row in result {
+    row.count > 0 and row.count == @times_confused((row.reference, row.prediction))
+  }
+
+  claim every labels: (Text, Text) {
+    if @times_confused(labels) != 0 {
+      any row in result { row.reference == labels.0 and row.prediction == labels.1 }
+    }
+  }
+
+  claim every j, row in result {
+    every earlier in result[..j] {
+      earlier.count >= row.count
+        and (earlier.reference != row.reference or earlier.prediction != row.prediction)
+    }
+  }
+
   var rows = @confused.map((labels, count) => {
     Confusion { reference: labels.0, prediction: labels.1, count }
   })
@@ -84,3 +106,7 @@ pub fn Tally.confusions(self) -> List<Confusion> {
   rows.sort_by(row => (-row.count, row.reference[..], row.prediction[..]))
   rows
 }
+
+// How many references with the first label were paired with a prediction that has the second, if
+// the two differ.
+pub spec fn Tally.times_confused(self, labels: (Text, Text)) -> Int { @confused.get(labels) else 0 }
