@@ -5,7 +5,7 @@ pub module
 
 import ./src/counts
 import ./src/habits
-import ./src/ignored { Ignored, is_all_ignored, is_nearly_ignored }
+import ./src/ignored { Ignored, is_all_ignored, is_nearly_ignored, position_once_cut }
 import ./src/marks { Mark, Side }
 import ./src/outcomes
 import ./src/pairing
@@ -161,6 +161,37 @@ pub fn compare(
         )
       }
     }
+  }
+
+  // The confusions and the shifts are those of the pairs.
+  claim if succeeds {
+    every labels: (Text, Text) {
+      result.tally.times_confused(labels)
+        == rules.mistaken_labels(
+          references.map(span => span.label),
+          predictions.map(span => span.label),
+          result.references,
+        ).count(each => each == some(labels))
+    }
+  }
+
+  claim if succeeds {
+    result.tally.starts.are_of(
+      rules.edge_shifts(
+        references.map(span => position_once_cut(ignore, span.start)),
+        predictions.map(span => position_once_cut(ignore, span.start)),
+        result.references,
+        result.predictions,
+      )
+    )
+      and result.tally.ends.are_of(
+        rules.edge_shifts(
+          references.map(span => position_once_cut(ignore, span.end)),
+          predictions.map(span => position_once_cut(ignore, span.end)),
+          result.references,
+          result.predictions,
+        )
+      )
   }
 
   if tolerance < 0 { fail :negative_tolerance }

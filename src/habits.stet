@@ -35,3 +35,11 @@ pub fn Shifts.habit(self) -> Habit? {
   if lead * lead <= 4 * (@late + @early) { return none }
   if lead > 0 { :late } else { :early }
 }
+
+// Whether these count and add up the amounts, leaving out those that are none.
+pub spec fn Shifts.are_of(self, amounts: [Int?]) -> Bool {
+  @early == amounts.count(each => each is some(amount) and amount < 0)
+    and @exact == amounts.count(each => each is some(amount) and amount == 0)
+    and @late == amounts.count(each => each is some(amount) and amount > 0)
+    and @total == amounts.sum(each => each else 0)
+}

@@ -129,3 +129,41 @@ pub spec fn is_absorber(named: Size?, amounts: [Int], length: Int, tolerance: In
 spec fn is_more_than_a_graze(amount: Int, length: Int, tolerance: Int) -> Bool {
   amount > 0 and (amount > tolerance or amount == length)
 }
+
+// For each reference, its label and its partner's, if it's paired with a wrong label.
+pub spec fn mistaken_labels(
+  references: [Str],
+  predictions: [Str],
+  outcomes: [ReferenceOutcome],
+) -> List<(Str, Str)?> {
+  range_list(0, outcomes.size).map(i => {
+    if outcomes.get(i) is some(:paired(j, :wrong_label | :wrong_label_and_edges))
+        and 0 <= i < references.size
+        and j < predictions.size {
+      some((references[i], predictions[j]))
+    } else {
+      none
+    }
+  })
+}
+
+// For each reference, how far its partner's edge is after its own. It's none unless they have the
+// same label, and neither is part of a split or a merge.
+pub spec fn edge_shifts(
+  references: [Int],
+  predictions: [Int],
+  of_references: [ReferenceOutcome],
+  of_predictions: [PredictionOutcome],
+) -> List<Int?> {
+  range_list(0, of_references.size).map(i => {
+    if of_references.get(i) is some(:paired(j, :correct | :loose_edges))
+        and 0 <= i < references.size
+        and j < predictions.size
+        and not (any each in of_predictions { each is :split(k) and k == i })
+        and not (any each in of_references { each is :merged(k) and k == j }) {
+      some(predictions[j] - references[i])
+    } else {
+      none
+    }
+  })
+}

@@ -4,6 +4,7 @@ import ./counts { Counts, Score }
 import ./habits { Shifts }
 import ./marks { Mark, shifts }
 import ./outcomes { PredictionOutcome, ReferenceOutcome, agree }
+import ./rules { edge_shifts, mistaken_labels }
 
 pub type Tally {
   pub readonly counts: Counts = Counts {},
@@ -36,19 +37,56 @@ pub fn of_document(
   claim result.counts.reference_count() == of_references.size
   claim result.counts.prediction_count() == of_predictions.size
 
+  spec mistaken = mistaken_labels(
+    references.map(mark => mark.label),
+    predictions.map(mark => mark.label),
+    of_references,
+  )
+  spec starts = edge_shifts(
+    references.map(mark => mark.start),
+    predictions.map(mark => mark.start),
+    of_references,
+    of_predictions,
+  )
+  spec ends = edge_shifts(
+    references.map(mark => mark.end),
+    predictions.map(mark => mark.end),
+    of_references,
+    of_predictions,
+  )
+  claim every labels: (Text, Text) {
+    result.times_confused(labels) == mistaken.count(each => each == some(labels))
+  }
+
+  claim result.starts.are_of(starts) and result.ends.are_of(ends)
+
   var tally = Tally { counts: counts.of_outcomes(of_references, of_predictions) }
 
   // The edge where a range was split or merged would pass for a very early or late one.
   var split_references = Set<Size>(), merging_predictions = Set<Size>()
-  for outcome in of_predictions {
+  for at, outcome in of_predictions {
+    invariant every i: Size {
+      split_references.has(i) == of_predictions[..at].has(:split(i))
+    }
+
     if outcome is :split(reference) { split_references.add(reference) }
   }
 
-  for outcome in of_references {
+  for at, outcome in of_references {
+    invariant every j: Size {
+      merging_predictions.has(j) == of_references[..at].has(:merged(j))
+    }
+
     if outcome is :merged(prediction) { merging_predictions.add(prediction) }
   }
 
   for index, outcome in of_references {
+    invariant every labels: (Text, Text) {
+      tally.times_confused(labels) == mistaken[..index].count(each => each == some(labels))
+    }
+
+    invariant tally.starts.are_of(starts[..index]) and tally.ends.are_of(ends[..index])
+
     :paired(partner, fit) = outcome else continue
     if fit is :wrong_label | :wrong_label_and_edges {
       tally.confused.increment((references[index].label, predictions[partner].label))
