@@ -5,7 +5,7 @@ pub module
 
 import ./src/counts
 import ./src/habits
-import ./src/ignored { Ignored, is_all_ignored, is_nearly_ignored, position_once_cut }
+import ./src/ignored { Ignored, is_all_ignored, is_nearly_ignored }
 import ./src/marks { Mark, Side }
 import ./src/outcomes
 import ./src/pairing
@@ -87,111 +87,22 @@ pub fn compare(
   // No range is in two pairs.
   claim if succeeds { outcomes.agree(result.references, result.predictions) }
 
-  // No other pairing has more overlap outside the ignored regions.
+  // These are spelled out in src/rules.stet.
+  spec input = rules.Input { references, predictions, tolerance, ignore }
   claim if succeeds {
-    rules.shares_most(
-      references,
-      predictions,
-      ignore,
-      rules.partners_of_references(result.references),
-    )
-  }
-
-  // A pair overlaps, and its fit follows from its labels and edges.
-  claim if succeeds {
-    every i, outcome in result.references {
-      if outcome is :paired(j, fit) {
-        rules.is_fair_pair(references[i], predictions[j], fit, tolerance, ignore)
-      }
-    }
-  }
-
-  // A range that's wholly inside the ignored regions is ignored, so it's in no pair and no score.
-  claim if succeeds {
-    (every i, span in references {
-      if is_all_ignored(ignore, span.start, span.end) { result.references[i] is :ignored }
-    })
-      and every j, span in predictions {
-        if is_all_ignored(ignore, span.start, span.end) { result.predictions[j] is :ignored }
-      }
-  }
-
-  // A leftover is ignored just if it sticks out of a region by no more than the tolerance.
-  claim if succeeds {
-    (every i, span in references {
-      result.references[i] is :paired(_, _)
-        or (result.references[i] is :ignored)
-          == is_nearly_ignored(ignore, span.start, span.end, tolerance)
-    })
-      and every j, span in predictions {
-        result.predictions[j] is :paired(_, _)
-          or (result.predictions[j] is :ignored)
-            == is_nearly_ignored(ignore, span.start, span.end, tolerance)
-      }
-  }
-
-  // Any other leftover is merged or split just if a paired range took in more of it than a graze.
-  claim if succeeds {
-    every i, outcome in result.references {
-      if outcome is :merged(_) | :missed {
-        rules.names_its_absorber(
-          references[i],
-          rules.merged_into(outcome),
-          predictions,
-          rules.partners_of_predictions(result.predictions),
-          references,
-          tolerance,
-          ignore,
-        )
-      }
-    }
+    input.has_greatest_overlap(result) and input.has_fair_pairs(result)
   }
 
   claim if succeeds {
-    every j, outcome in result.predictions {
-      if outcome is :split(_) | :invented {
-        rules.names_its_absorber(
-          predictions[j],
-          rules.split_from(outcome),
-          references,
-          rules.partners_of_references(result.references),
-          predictions,
-          tolerance,
-          ignore,
-        )
-      }
-    }
-  }
-
-  // The confusions and the shifts are those of the pairs.
-  claim if succeeds {
-    every labels: (Text, Text) {
-      result.tally.times_confused(labels)
-        == rules.mistaken_labels(
-          references.map(span => span.label),
-          predictions.map(span => span.label),
-          result.references,
-        ).count(each => each == some(labels))
-    }
+    input.ignores_what_is_inside(result) and input.excuses_leftovers(result)
   }
 
   claim if succeeds {
-    result.tally.starts.are_of(
-      rules.edge_shifts(
-        references.map(span => position_once_cut(ignore, span.start)),
-        predictions.map(span => position_once_cut(ignore, span.start)),
-        result.references,
-        result.predictions,
-      )
-    )
-      and result.tally.ends.are_of(
-        rules.edge_shifts(
-          references.map(span => position_once_cut(ignore, span.end)),
-          predictions.map(span => position_once_cut(ignore, span.end)),
-          result.references,
-          result.predictions,
-        )
-      )
+    input.has_right_merges(result) and input.has_right_splits(result)
+  }
+
+  claim if succeeds {
+    input.has_right_confusions(result) and input.has_right_shifts(result)
   }
 
   if tolerance < 0 { fail :negative_tolerance }

@@ -1,10 +1,127 @@
 // What `compare` promises, in terms of the ranges and regions that the caller gave. Lengths are
 // found by counting units, so that these rules share nothing with the code that they judge.
-import ../stretches { Span }
-import ./ignored { Region, kept_units }
+import ../stretches { Report, Span }
+import ./ignored { Region, is_all_ignored, is_nearly_ignored, kept_units, position_once_cut }
 import ./optimal { is_one_to_one }
 import ./outcomes { PredictionOutcome, ReferenceOutcome }
 import ./pairing { Fit }
+
+pub spec data Input {
+  references: List<Span>,
+  predictions: List<Span>,
+  tolerance: Int,
+  ignore: List<Region>,
+}
+
+// No other pairing has more overlap outside the ignored regions.
+pub spec fn Input.has_greatest_overlap(self, report: Report) -> Bool {
+  shares_most(@references, @predictions, @ignore, partners_of_references(report.references))
+}
+
+// Each pair overlaps, and its fit follows from its labels and edges.
+pub spec fn Input.has_fair_pairs(self, report: Report) -> Bool {
+  every i, span in @references {
+    if report.references.get(i) is some(:paired(j, fit)) {
+      j < @predictions.size and @is_fair_pair(span, @predictions[j], fit)
+    }
+  }
+}
+
+// A range that's wholly inside the ignored regions is ignored, so it's in no pair and no score.
+pub spec fn Input.ignores_what_is_inside(self, report: Report) -> Bool {
+  (every i, span in @references {
+    if is_all_ignored(@ignore, span.start, span.end) { report.references.get(i) is some(:ignored) }
+  })
+    and every j, span in @predictions {
+      if is_all_ignored(@ignore, span.start, span.end) {
+        report.predictions.get(j) is some(:ignored)
+      }
+    }
+}
+
+// A leftover is ignored just if it sticks out of a region by no more than the tolerance.
+pub spec fn Input.excuses_leftovers(self, report: Report) -> Bool {
+  (every i, span in @references {
+    report.references.get(i) is some(:paired(_, _))
+      or (report.references.get(i) is some(:ignored))
+        == is_nearly_ignored(@ignore, span.start, span.end, @tolerance)
+  })
+    and every j, span in @predictions {
+      report.predictions.get(j) is some(:paired(_, _))
+        or (report.predictions.get(j) is some(:ignored))
+          == is_nearly_ignored(@ignore, span.start, span.end, @tolerance)
+    }
+}
+
+// Any other leftover reference is merged into the prediction that took in most of it, or missed if
+// none did more than graze it.
+pub spec fn Input.has_right_merges(self, report: Report) -> Bool {
+  partners = partners_of_predictions(report.predictions)
+  every i, span in @references {
+    if report.references.get(i) is some(outcome) and outcome is :merged(_) | :missed {
+      is_absorber(
+        merged_into(outcome),
+        units_beyond(span, @predictions, partners, @references, @ignore),
+        kept_units(@ignore, span.start, span.end),
+        @tolerance,
+      )
+    }
+  }
+}
+
+// The same for a prediction, which is split from a reference or invented.
+pub spec fn Input.has_right_splits(self, report: Report) -> Bool {
+  partners = partners_of_references(report.references)
+  every j, span in @predictions {
+    if report.predictions.get(j) is some(outcome) and outcome is :split(_) | :invented {
+      is_absorber(
+        split_from(outcome),
+        units_beyond(span, @references, partners, @predictions, @ignore),
+        kept_units(@ignore, span.start, span.end),
+        @tolerance,
+      )
+    }
+  }
+}
+
+// Each confusion's count is the number of pairs with those two labels.
+pub spec fn Input.has_right_confusions(self, report: Report) -> Bool {
+  mistaken = mistaken_labels(
+    @references.map(span => span.label),
+    @predictions.map(span => span.label),
+    report.references,
+  )
+  every labels: (Text, Text) {
+    report.tally.times_confused(labels) == mistaken.count(each => each == some(labels))
+  }
+}
+
+// The shifts are those of the pairs, measured with the ignored regions cut out.
+pub spec fn Input.has_right_shifts(self, report: Report) -> Bool {
+  starts = edge_shifts(
+    @starts_once_cut(@references),
+    @starts_once_cut(@predictions),
+    report.references,
+    report.predictions,
+  )
+  ends = edge_shifts(
+    @ends_once_cut(@references),
+    @ends_once_cut(@predictions),
+    report.references,
+    report.predictions,
+  )
+  report.tally.starts.are_of(starts) and report.tally.ends.are_of(ends)
+}
+
+// The rest are the terms that those rules use.
+
+spec fn Input.starts_once_cut(self, spans: [Span]) -> List<Int> {
+  spans.map(span => position_once_cut(@ignore, span.start))
+}
+
+spec fn Input.ends_once_cut(self, spans: [Span]) -> List<Int> {
+  spans.map(span => position_once_cut(@ignore, span.end))
+}
 
 // How many units are in both ranges, and aren't ignored.
 pub spec fn shared_units(a: Span, b: Span, ignore: [Region]) -> Int {
@@ -17,18 +134,12 @@ pub spec fn shift(from: Int, to: Int, ignore: [Region]) -> Int {
 }
 
 // Whether two ranges overlap, and the fit says just what's wrong with the label and the edges.
-pub spec fn is_fair_pair(
-  reference: Span,
-  prediction: Span,
-  fit: Fit,
-  tolerance: Int,
-  ignore: [Region],
-) -> Bool {
+spec fn Input.is_fair_pair(self, reference: Span, prediction: Span, fit: Fit) -> Bool {
   has_right_label = reference.label == prediction.label
-  has_right_edges = -tolerance <= shift(reference.start, prediction.start, ignore) <= tolerance
-    and -tolerance <= shift(reference.end, prediction.end, ignore) <= tolerance
+  has_right_edges = -@tolerance <= shift(reference.start, prediction.start, @ignore) <= @tolerance
+    and -@tolerance <= shift(reference.end, prediction.end, @ignore) <= @tolerance
 
-  shared_units(reference, prediction, ignore) > 0
+  shared_units(reference, prediction, @ignore) > 0
     and (fit is :correct | :loose_edges) == has_right_label
     and (fit is :correct | :wrong_label) == has_right_edges
 }
@@ -80,23 +191,8 @@ pub spec fn split_from(outcome: PredictionOutcome) -> Size? {
   if outcome is :split(index) { some(index) } else { none }
 }
 
-// Whether a leftover names the range that took in most of it, or none if they all just grazed it.
-// `partners` has, for each of the other side's ranges, its partner on the leftover's own side.
-pub spec fn names_its_absorber(
-  leftover: Span,
-  named: Size?,
-  others: [Span],
-  partners: [Size?],
-  own: [Span],
-  tolerance: Int,
-  ignore: [Region],
-) -> Bool {
-  amounts = units_beyond(leftover, others, partners, own, ignore)
-  is_absorber(named, amounts, kept_units(ignore, leftover.start, leftover.end), tolerance)
-}
-
 // For each of the other side's ranges, the units that it shares with a leftover and not with its
-// own partner. A range that has no partner takes in nothing.
+// own partner, which `partners` gives as an index into `own`. One with no partner takes in nothing.
 pub spec fn units_beyond(
   leftover: Span,
   others: [Span],
@@ -116,6 +212,7 @@ pub spec fn units_beyond(
   })
 }
 
+// Whether `named` has the greatest amount, or is none if every amount is only a graze.
 pub spec fn is_absorber(named: Size?, amounts: [Int], length: Int, tolerance: Int) -> Bool {
   if named is some(j) {
     j < amounts.size
