@@ -1,11 +1,35 @@
 // Laws about several calls. This file is only here for its proofs, and users can't import it.
 import ./stretches { Counts, Score, Shifts, Span, Region, Tally, compare }
 
-// Both scores divide by the same numbers, so more hits is a higher score.
+// Both scores divide by the same numbers, so more hits is a higher score, even after rounding.
 pub proof fn lenient_is_never_below_strict(tally: Tally) {
   claim tally.lenient().hits >= tally.strict().hits >= 0
   claim tally.lenient().references == tally.strict().references
   claim tally.lenient().predictions == tally.strict().predictions
+  claim is_at_most(tally.strict().precision(), tally.lenient().precision())
+  claim is_at_most(tally.strict().recall(), tally.lenient().recall())
+  claim is_at_most(tally.strict().f1(), tally.lenient().f1())
+}
+
+// Two scores are both none, or else in this order.
+spec fn is_at_most(low: F64?, high: F64?) -> Bool {
+  (low is none) == (high is none) and 0.0 <= (low else 0.0) <= (high else 0.0)
+}
+
+// A score is worked out from a tally's counts alone, so a total's can't be a mean of other scores.
+pub proof fn scores_are_shares_of_counts(score: Score) {
+  require score.references >= 0, score.predictions >= 0
+
+  spec hits = F64(score.hits)
+
+  claim (score.precision() is none) == (score.predictions == 0)
+  claim (score.recall() is none) == (score.references == 0)
+  claim (score.f1() is none) == (score.references + score.predictions == 0)
+  claim if score.precision() is some(share) { identical(share, hits / F64(score.predictions)) }
+  claim if score.recall() is some(share) { identical(share, hits / F64(score.references)) }
+  claim if score.f1() is some(share) {
+    identical(share, 2.0 * hits / (F64(score.references) + F64(score.predictions)))
+  }
 }
 
 // Whatever isn't ignored is scored, and earns credit at most once.
