@@ -255,16 +255,30 @@ fn Document.outcomes_by_name(self) -> List<Text> {
   lines.sorted()
 }
 
+fn expect_same_when_shuffled(document: Document, edit rng: random.Rng) {
+  var shuffled = copy document
+  rng.shuffle(edit shuffled.references)
+  rng.shuffle(edit shuffled.predictions)
+  rng.shuffle(edit shuffled.ignore)
+  expect shuffled.outcomes_by_name() == document.outcomes_by_name()
+  expect shuffled.report().tally == document.report().tally
+  expect summary(shuffled.report().tally) == summary(document.report().tally)
+}
+
 test "the order of the input doesn't matter" (seed: u64) {
-  for_documents(seed, (document, edit rng) => {
-    var shuffled = copy document
-    rng.shuffle(edit shuffled.references)
-    rng.shuffle(edit shuffled.predictions)
-    rng.shuffle(edit shuffled.ignore)
-    expect shuffled.outcomes_by_name() == document.outcomes_by_name()
-    expect shuffled.report().tally == document.report().tally
-    expect summary(shuffled.report().tally) == summary(document.report().tally)
-  })
+  for_documents(seed, (document, edit rng) => expect_same_when_shuffled(document, edit rng))
+}
+
+test "nor does it in a document with long chains of ties" (seed: u64) {
+  var rng = random.new(seed)
+  document = Document {
+    references: random_spans(edit rng, 60, 80),
+    predictions: random_spans(edit rng, 60, 80),
+    tolerance: rng.below(3),
+    ignore: random_spans(edit rng, 5, 80).map(span => Region { start: span.start, end: span.end }),
+  }
+
+  expect_same_when_shuffled(document, edit rng)
 }
 
 // Random documents seldom have two ranges that differ only in what's ignored.
@@ -288,19 +302,58 @@ test "two rivals fare the same in either order, wherever they meet an ignored re
   }
 }
 
-fn moved(spans: [Span]) -> List<Span> {
-  spans.map(span => Span { ..span, start: span.start - 100, end: span.end - 100 })
+fn Document.moved(self, distance: Int) -> Document {
+  Document {
+    references: moved(@references, distance),
+    predictions: moved(@predictions, distance),
+    tolerance: @tolerance,
+    ignore: @ignore.map(each => Region { start: each.start + distance, end: each.end + distance }),
+  }
+}
+
+fn moved(spans: [Span], distance: Int) -> List<Span> {
+  spans.map(span => Span { ..span, start: span.start + distance, end: span.end + distance })
+}
+
+test "a document gives the same report at either end of the Ints" (seed: u64) {
+  for_documents(seed, (document, edit _) => {
+    expect document.moved(Int.min_value()).report() == document.report()
+    expect document.moved(Int.max_value() - (page_size - 1)).report() == document.report()
+  })
+}
+
+test "a document that's stretched over all of the Ints has the same outcomes" (seed: u64) {
+  for_documents(seed, (document, edit _) => {
+    centered = document.moved(-page_size / 2)
+    factor = Int.max_value() / (page_size / 2)
+    stretched = Document {
+      references: scaled(centered.references, factor),
+      predictions: scaled(centered.predictions, factor),
+      tolerance: centered.tolerance * factor,
+      ignore: centered.ignore.map(each => Region {
+        start: each.start * factor,
+        end: each.end * factor,
+      }),
+    }
+
+    expect stretched.report().references == document.report().references
+    expect stretched.report().predictions == document.report().predictions
+  })
+}
+
+fn scaled(spans: [Span], factor: Int) -> List<Span> {
+  spans.map(span => Span { ..span, start: span.start * factor, end: span.end * factor })
 }
 
 test "two documents add up to what they give when they're joined" (seed: u64) {
   for_documents(seed, (document, edit rng) => {
     other = Document { ..random_document(edit rng), tolerance: document.tolerance }
+    earlier = other.moved(-100)
     joined = Document {
-      references: document.references + moved(other.references),
-      predictions: document.predictions + moved(other.predictions),
+      references: document.references + earlier.references,
+      predictions: document.predictions + earlier.predictions,
       tolerance: document.tolerance,
-      ignore: document.ignore
-        + other.ignore.map(each => Region { start: each.start - 100, end: each.end - 100 }),
+      ignore: document.ignore + earlier.ignore,
     }
 
     var total = document.report().tally
@@ -310,10 +363,14 @@ test "two documents add up to what they give when they're joined" (seed: u64) {
 }
 
 test "marking an ignored region changes nothing but the count of what's ignored" (seed: u64) {
-  for_documents(seed, (document, edit _) => {
-    extra = document.ignore
+  for_documents(seed, (document, edit rng) => {
+    wholes = document.ignore
       .filter(each => each.start < each.end)
       .map(each => Span { start: each.start, end: each.end, label: "a" })
+
+    parts =
+      random_spans(edit rng, 20, 16).filter(span => document.units(span.start, span.end).is_empty())
+    extra = wholes + parts
 
     before = document.report()
     after = Document {
@@ -326,6 +383,8 @@ test "marking an ignored region changes nothing but the count of what's ignored"
     expect after.predictions == before.predictions + List.filled(extra.size, :ignored)
     expect after.tally.strict() == before.tally.strict()
     expect after.tally.lenient() == before.tally.lenient()
+    expect after.tally.starts == before.tally.starts and after.tally.ends == before.tally.ends
+    expect after.tally.confusions() == before.tally.confusions()
   })
 }
 
