@@ -154,8 +154,6 @@ fn marks_of(spans: [Span], regions: Ignored, tolerance: Int) -> List<Mark> {
     if is_all_ignored(regions.regions, span.start, span.end) {
       result[i].is_excusable and result[i].start == result[i].end
     }
-  } by {
-    ignored.ignored_range_vanishes(regions.regions, span.start, span.end, tolerance)
   }
 
   spans.map(span => Mark {

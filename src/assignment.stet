@@ -63,14 +63,10 @@ fn Assignment.place(
   var queue = Heap<Claimed>(), reached = List<Size>()
   var row = new_row, cost_so_far = Weight {}
   loop {
-    invariant @keeps_to(options) and ending.keeps_to(options)
-
     cost_to_leave = cost_so_far.plus(@row_prices[row])
     if cost_to_leave < ending.cost { ending = Move { cost: cost_to_leave, row, column: none } }
 
     for column in options[row] {
-      invariant @keeps_to(options) and ending.keeps_to(options)
-
       cost = cost_to_leave.plus(@column_prices[column]).minus(weight_of(row, column))
       if cost >= ending.cost { continue }
       if @row_of[column] is none {

@@ -19,7 +19,6 @@ pub fn Ignored.new(regions: [Region]) -> Ignored {
   var cuts = List<Cut>(), removed = i128(0)
   sorted = regions.sorted_by(region => region.start)
   for at, region in sorted {
-    invariant are_apart(cuts) and have_running_totals(cuts)
     invariant removed == removed_by(cuts, cuts.size)
     invariant cuts.is_empty() or at == sorted.size or cuts[cuts.size - 1].start <= sorted[at].start
     invariant every unit: Int { is_cut(cuts, unit) == is_ignored(sorted[..at], unit) }

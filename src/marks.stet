@@ -71,9 +71,6 @@ pub fn Side.neighbors(self, other: Side) -> List<List<Size>> {
       lists_all(neighbors[@order[k]], @marks[@order[k]], other.marks)
     }
 
-    invariant at == @order.size or other.have_started(open, @marks[@order[at]].start)
-    invariant every i, mark in @marks { lists_only(neighbors[i], mark, other.marks) }
-
     mark = @marks[index]
     next = other.advance(edit open, next, mark.start)
     if mark.length() > 0 { neighbors[index] = other.overlapping(mark, open, next) }

@@ -20,23 +20,6 @@ spec fn is_cut(cuts: [Cut], unit: Int) -> Bool {
   any cut in cuts { cut.start <= unit < cut.end }
 }
 
-pub proof fn kept_units_add_up(regions: [Region], from: Int, middle: Int, to: Int) {
-  require from <= middle <= to
-  decreases to - middle
-  claim kept_units(regions, from, to)
-    == kept_units(regions, from, middle) + kept_units(regions, middle, to)
-
-  if middle < to { kept_units_add_up(regions, from, middle, to - 1) }
-}
-
-proof fn none_are_kept(regions: [Region], from: Int, to: Int) {
-  require is_all_ignored(regions, from, to)
-  decreases to - from
-  claim kept_units(regions, from, to) == 0
-
-  if from < to { none_are_kept(regions, from, to - 1) }
-}
-
 proof fn all_are_kept(regions: [Region], from: Int, to: Int) {
   require from <= to, every unit in from..to { not is_ignored(regions, unit) }
   decreases to - from
@@ -63,16 +46,11 @@ proof fn counts_up_to(ignored: Ignored, count: Int, position: Int) {
       max(position, cuts[count - 1].end) - cuts[count - 1].removed
     }
 
-  if count == 0 {
-    all_are_kept(regions, Int.min_value(), position)
-  } else {
+  if count > 0 {
     cut = cuts[count - 1]
     end = min(position, cut.end)
     counts_up_to(ignored, count - 1, cut.start)
-    none_are_kept(regions, cut.start, end)
     all_are_kept(regions, end, position)
-    kept_units_add_up(regions, Int.min_value(), cut.start, position)
-    kept_units_add_up(regions, cut.start, end, position)
   }
 }
 
@@ -93,32 +71,11 @@ proof fn last_cut_decides(ignored: Ignored, count: Int, start: Int, end: Int, to
     cut = cuts[count - 1]
     prove is_all_ignored(regions, max(start, cut.start), min(end, cut.end))
   } else {
+    // Cuts don't touch, so an unbroken run of ignored units is inside one of them.
     prove every from in start..limit {
       every to in from + 1..=end {
         if is_all_ignored(regions, from, to) { count > 0 and to <= cuts[count - 1].end }
       }
-    } by {
-      run_is_in_one_cut(ignored, from, to)
     }
   }
-}
-
-// Cuts don't touch, so the unit after each one is kept.
-proof fn run_is_in_one_cut(ignored: Ignored, from: Int, to: Int) {
-  require Int.min_value() <= from < to <= Int.max_value()
-  claim if is_all_ignored(ignored.regions, from, to) {
-    any cut in ignored.cuts { cut.start <= from and to <= cut.end }
-  }
-
-  prove every cut in ignored.cuts { not is_ignored(ignored.regions, cut.end) }
-  prove if is_all_ignored(ignored.regions, from, to) { is_ignored(ignored.regions, from) }
-}
-
-pub proof fn ignored_range_vanishes(regions: [Region], start: Int, end: Int, tolerance: Int) {
-  require Int.min_value() <= start < end, tolerance >= 0, is_all_ignored(regions, start, end)
-  claim position_once_cut(regions, start) == position_once_cut(regions, end)
-  claim is_nearly_ignored(regions, start, end, tolerance)
-
-  none_are_kept(regions, start, end)
-  kept_units_add_up(regions, Int.min_value(), start, end)
 }

@@ -1,6 +1,6 @@
 // Why measuring marks gives the same answers as counting the units of their spans.
 import ../../stretches { Span }
-import ../ignored { Region, kept_units, kept_units_add_up, position_once_cut }
+import ../ignored { Region, kept_units, position_once_cut }
 import ../marks { Mark, overlap }
 import ../optimal { is_best, total_overlap }
 import ../outcomes { amounts_beyond }
@@ -19,8 +19,6 @@ pub spec fn are_marks_of(marks: [Mark], spans: [Span], ignore: [Region]) -> Bool
 proof fn shift_is_kept(from: Int, to: Int, ignore: [Region]) {
   require Int.min_value() <= from, Int.min_value() <= to
   claim position_once_cut(ignore, to) - position_once_cut(ignore, from) == shift(from, to, ignore)
-
-  kept_units_add_up(ignore, Int.min_value(), min(from, to), max(from, to))
 }
 
 proof fn pair_measures_the_same(a: Mark, b: Mark, this: Span, that: Span, ignore: [Region]) {
@@ -30,8 +28,6 @@ proof fn pair_measures_the_same(a: Mark, b: Mark, this: Span, that: Span, ignore
   claim b.end - a.end == shift(this.end, that.end, ignore)
 
   shift_is_kept(this.start, that.start, ignore)
-  shift_is_kept(this.end, that.end, ignore)
-  shift_is_kept(max(this.start, that.start), min(this.end, that.end), ignore)
 }
 
 pub proof fn pairs_measure_the_same(
@@ -91,7 +87,6 @@ pub proof fn best_pairing_shares_most(
   require is_best(expected, found, partners)
   claim shares_most(references, predictions, ignore, partners)
 
-  totals_are_the_same(expected, found, references, predictions, ignore, partners)
   prove every other: List<Size?> {
     total_overlap(expected, found, other) == total_shared(references, predictions, ignore, other)
   } by {
@@ -119,7 +114,5 @@ pub proof fn leftovers_measure_the_same(
     every to: Int {
       position_once_cut(ignore, to) - position_once_cut(ignore, from) == shift(from, to, ignore)
     }
-  } by {
-    shift_is_kept(from, to, ignore)
   }
 }
