@@ -21,4 +21,5 @@ SPEC.md is silent on these, so each has an answer for now.
 - Exact repeats of a range can't be told apart, so they get their outcomes in the order that they're listed.
 - Ignored regions that touch or overlap act as one, and an empty one ignores nothing.
 - Confusions with the same count are listed in the order of their labels' bytes.
+- If several inputs are bad, `compare` reports the first: the tolerance, and then the references, predictions and regions in order.
 - The summary prints a score that has nothing to divide by as "n/a".

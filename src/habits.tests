@@ -11,5 +11,10 @@ test habit_of {
   61, 39 => :early
 }
 
+test "exact edges neither hide a habit nor make one" {
+  expect Shifts { early: 5, exact: 1000 }.habit() == :early
+  expect Shifts { late: 4, exact: 1000 }.habit() is none
+}
+
 expect Shifts {}.mean() is none
 expect Shifts { early: 1, exact: 2, late: 1, total: -6 }.mean() == -1.5

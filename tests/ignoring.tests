@@ -36,6 +36,12 @@ test "order doesn't choose between candidates that differ only in what's ignored
   expect compare([short], [short, long], 1, middle).predictions == [:paired(0, :correct), :ignored]
 }
 
+test "of two such candidates, the one that can be excused is left over, even if it starts first" {
+  (long, short) = (span(15, 21), span(20, 21))
+  expect compare([short], [long, short], 1, middle).predictions == [:ignored, :paired(0, :correct)]
+  expect compare([long, short], [short], 1, middle).references == [:ignored, :paired(0, :correct)]
+}
+
 test "of two references that are alike once a region is cut out, the same one is always paired" {
   (short, long) = (span(0, 12), span(0, 14))
   found = [span(0, 10)]

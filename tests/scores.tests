@@ -1,4 +1,4 @@
-import stretches { Counts, Region, Score, Tally, compare }
+import stretches { Counts, Region, Score, Tally, compare, summary }
 import ./helpers { span }
 
 // Each category has a different count, so that none can stand in for another.
@@ -40,6 +40,21 @@ fn mixed_tally() -> Tally {
 }
 
 test "every category is counted and summed" { expect mixed_tally().counts == mixed_counts }
+
+test "the summary has each count in its own row and column" {
+  expect summary(mixed_tally()).lines()[4..14] == [
+    "Category               References  Predictions",
+    "correct                         1            1",
+    "loose edges                     5            5",
+    "wrong label                     3            3",
+    "wrong label and edges           4            4",
+    "merged                          2",
+    "missed                          6",
+    "split                                        8",
+    "invented                                     9",
+    "ignored                         7           10",
+  ]
+}
 
 test "lenient scoring forgives edges but not labels, and neither counts what's ignored" {
   expect mixed_tally().strict() == Score { hits: 1, references: 21, predictions: 30 }
