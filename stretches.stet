@@ -113,8 +113,8 @@ pub fn compare(
   if ignore.find_where(is_backward) is some(index) { fail :bad_region(index) }
 
   regions = Ignored(ignore)
-  expected = Side(marks_of(references, regions, tolerance))
-  found = Side(marks_of(predictions, regions, tolerance))
+  expected = Side(marks_of(references, regions, tolerance), i => edges(references[i]))
+  found = Side(marks_of(predictions, regions, tolerance), j => edges(predictions[j]))
   pairs = pairing.pair(expected, found, tolerance)
   of_references = outcomes.of_references(expected, found, pairs, tolerance)
   of_predictions = outcomes.of_predictions(expected, found, pairs, tolerance)
@@ -139,6 +139,8 @@ pub fn compare(
 // The scores, categories, edges and confused labels, as plain-text tables.
 pub fn summary(total: Tally) -> Text { tables.of(total) }
 
+fn edges(span: Span) -> (Int, Int) { (span.start, span.end) }
+
 fn has_no_length(span: Span) -> Bool { span.end <= span.start }
 
 fn is_backward(region: Region) -> Bool { region.end < region.start }
@@ -161,6 +163,5 @@ fn marks_of(spans: [Span], regions: Ignored, tolerance: Int) -> List<Mark> {
     end: regions.closed_up(span.end),
     label: span.label,
     is_excusable: regions.nearly_covers(span.start, span.end, tolerance),
-    uncut: (span.start, span.end),
   })
 }

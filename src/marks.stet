@@ -2,15 +2,8 @@
 
 // Covers start..end. Any Int is a position, so lengths and distances are i128s.
 // A range that's wholly ignored has no length here. `is_excusable` says that one is ignored if it
-// finds no partner. `uncut` has the edges that the caller gave, which tell apart two ranges that
-// differ only in what's ignored.
-pub data Mark {
-  start: Int,
-  end: Int,
-  label: Str,
-  is_excusable: Bool = false,
-  uncut: (Int, Int) = (0, 0),
-}
+// finds no partner.
+pub data Mark { start: Int, end: Int, label: Str, is_excusable: Bool = false }
 
 pub fn Mark.length(self) -> i128 { i128(@end) - @start }
 
@@ -41,14 +34,16 @@ pub type Side { pub readonly marks: List<Mark>, pub readonly order: List<Size> }
     every i in 0..j { @marks[@order[i]].start <= @marks[@order[j]].start }
   }
 
-pub fn Side.new(take marks: List<Mark>) -> Side {
+// `uncut_edges` gives a mark's edges as the caller had them, by its index. They tell apart two
+// ranges that differ only in what's ignored.
+pub fn Side.new(take marks: List<Mark>, uncut_edges: fn(Size) -> (Int, Int)) -> Side {
   claim result.marks == old marks
 
-  // The key has every field, so that only exact repeats are left in the caller's order.
+  // The key has all of a range, so only exact repeats are left in the caller's order.
   var order = List<Size>.filled_by(marks.size, index => index)
   order.sort_by(index => {
     mark = marks[index]
-    (mark.start, mark.end, mark.label, mark.is_excusable, mark.uncut)
+    (mark.start, mark.end, mark.label, mark.is_excusable, uncut_edges(index))
   })
 
   Side { marks, order }

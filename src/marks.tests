@@ -13,7 +13,7 @@ test "an overlap can be longer than the largest Int" {
 type Small = Int where 0 <= it < 12
 
 fn side(ranges: [(Small, Small)]) -> Side {
-  Side(ranges.map(((start, length)) => mark(start, start + length)))
+  Side(ranges.map(((start, length)) => mark(start, start + length)), _ => (0, 0))
 }
 
 test "the sweep finds what trying every pair finds" (a: [(Small, Small)], b: [(Small, Small)]) {

@@ -1,5 +1,5 @@
 fn side(ranges: [(Int, Int, Str)]) -> Side {
-  Side(ranges.map(((start, end, label)) => Mark { start, end, label }))
+  Side(ranges.map(((start, end, label)) => Mark { start, end, label }), _ => (0, 0))
 }
 
 fn partners(references: [(Int, Int, Str)], predictions: [(Int, Int, Str)]) -> List<Size?> {
