@@ -39,7 +39,7 @@ A `Span` runs from `start` up to but not including `end`. Positions are any Ints
 ## How ranges are judged
 Ranges that overlap are paired one to one, whatever their labels, for the greatest total overlap. A tie goes to the pairing with more correct pairs, then more right labels, then closer edges. Ranges that don't overlap are never paired, even within the tolerance.
 
-`report.references` and `report.predictions` have an outcome for each range, in the order that you gave them.
+`report.references` and `report.predictions` have an outcome for each range, in the order that you gave them. That order doesn't change what becomes of a range, except that exact repeats get their outcomes in turn.
 
 | Outcome | Meaning |
 |-|-|
@@ -74,15 +74,29 @@ Edges are measured on pairs that have the right label and aren't part of a split
 A document with a million ranges on each side takes a second or two and under a gigabyte, whether they're apart or end to end. Piles are slower, up to the cube of their depth. With ten ranges over every position, a million on each side take about 10 s. If all the ranges overlap each other, 900 on each side can take 4 s, and 3,000 over two minutes. test/large.stet times these shapes.
 
 ## What's proved
-Proved, for every call that returns:
+The proofs cover every call that returns. They measure overlaps and distances by counting the units that aren't ignored, one at a time, so they cover the cutting out of regions too. The claims are on `compare`, in src/rules.stet and in proved.stet.
+
+Proved of a document:
 - `compare` refuses just the input that's listed above.
-- Every range gets one outcome, and the category counts add up to the number of references and to the number of predictions.
-- A score's hits are never more than the references, or the predictions, that weren't ignored.
-- Lenient scoring has at least as many hits as strict, out of the same totals.
-- Adding tallies adds each category's count, and each score's hits and totals.
+- Every range gets one outcome, and each count is the number of outcomes in its category.
+- The two ranges of a pair share a unit that isn't ignored, and their fit follows from their labels and edges as in the table.
+- A range that's wholly inside the ignored regions is `ignored`, so it's in no pair and no score. Any other leftover is `ignored` just when the table says so.
+- Given the pairs, the remaining leftovers are `merged` or `split` just when the rule above says so, and name a range that covers most of them beyond its own partner.
+- The confused labels, and the counts and totals of the edge shifts, are those of the pairs. `confusions()` lists each one once, commonest first.
 
-Checked on every call, by a check that's proved to let no wrong answer through. A failure would be a bug in this package, and panics:
-- No range is in two pairs, so one long prediction never earns credit for several references.
-- No other pairing has a greater total overlap, once the ignored regions have been cut out.
+Proved of scores and totals:
+- Strict hits are the `correct` pairs, and lenient hits add those with `loose_edges`. Both are out of the ranges that aren't `ignored`.
+- Precision, recall and F1 are those counts divided, and the lenient ones are never below the strict ones, even after rounding.
+- A new `Tally` is empty, and `add` sums each category's count, each score's hits and totals, the edge shifts and the confused labels.
 
-Only tested, mostly against a plain version that tries every pairing, and on examples: cutting out ignored regions, breaking ties, which category a range goes in, the division that turns counts into scores, confusions, habits, the summary, that the order of the input doesn't change a tally, and that `compare` ends without a panic.
+The solver that chooses the pairs is only proved to pair ranges that overlap. The rest of its answer is checked on every call, by a check that's proved to let no wrong answer through. A failure would be a bug in this package, and panics:
+- No range is in two pairs, so one long prediction never earns credit for several references. It follows that the counts add up to the number of references and to the number of predictions, and that hits are never more than either.
+- No other pairing has a greater total overlap outside the ignored regions.
+
+Only tested:
+- Ties between pairings, against a plain version that tries every pairing, and ties between the ranges that a merge or a split could name.
+- That the order of the input changes neither the tally nor any range's outcome.
+- That adding a wholly ignored range leaves the other ranges' outcomes as they were.
+- That two documents' tallies add up to what one joined document gives.
+- `mean()`, `habit()`, the order of confusions with the same count, the summary, and which bad input a refusal names.
+- That `compare` ends without a panic, including at both ends of the Ints, and its speed.
