@@ -16,18 +16,11 @@ pub spec fn are_marks_of(marks: [Mark], spans: [Span], ignore: [Region]) -> Bool
   marks.size == spans.size and every i, span in spans { is_mark_of(marks[i], span, ignore) }
 }
 
-proof fn shift_is_kept(from: Int, to: Int, ignore: [Region]) {
-  require Int.min_value() <= from, Int.min_value() <= to
-  claim position_once_cut(ignore, to) - position_once_cut(ignore, from) == shift(from, to, ignore)
-}
-
 proof fn pair_measures_the_same(a: Mark, b: Mark, this: Span, that: Span, ignore: [Region]) {
   require is_mark_of(a, this, ignore), is_mark_of(b, that, ignore)
   claim overlap(a, b) == shared_units(this, that, ignore)
   claim b.start - a.start == shift(this.start, that.start, ignore)
   claim b.end - a.end == shift(this.end, that.end, ignore)
-
-  shift_is_kept(this.start, that.start, ignore)
 }
 
 pub proof fn pairs_measure_the_same(
