@@ -30,6 +30,15 @@ test "a leftover is excused if it sticks out by no more than the tolerance" {
   expect compare(ranges, [], 1, middle).references == [:ignored, :missed, :missed, :missed]
 }
 
+test "running on into another ignored region doesn't cost a leftover its excuse" {
+  ignore = [Region { start: 10, end: 20 }, Region { start: 21, end: 30 }]
+  ranges = [span(10, 21), span(10, 22), span(15, 25), span(9, 30), span(9, 31)]
+  expect compare([], ranges, 1, ignore).predictions
+    == [:ignored, :ignored, :ignored, :ignored, :invented]
+  expect compare(ranges, [], 1, ignore).references
+    == [:ignored, :ignored, :ignored, :ignored, :missed]
+}
+
 test "order doesn't choose between candidates that differ only in what's ignored" {
   (long, short) = (span(9, 15), span(9, 10))
   expect compare([short], [long, short], 1, middle).predictions == [:ignored, :paired(0, :correct)]
