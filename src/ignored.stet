@@ -87,13 +87,12 @@ pub spec fn position_once_cut(regions: [Region], position: Int) -> Int {
   Int.min_value() + kept_units(regions, Int.min_value(), position)
 }
 
-// Whether some unbroken run of a range's units is ignored, and comes within the tolerance of both
-// its edges.
+// Whether one of a range's units is ignored, and is within the tolerance of both its edges.
 pub spec fn is_nearly_ignored(regions: [Region], start: Int, end: Int, tolerance: Int) -> Bool {
-  any from in start..end {
-    any to in from + 1..=end {
-      from - start <= tolerance and end - to <= tolerance and is_all_ignored(regions, from, to)
-    }
+  any unit in start..end {
+    is_ignored(regions, unit)
+      and kept_units(regions, start, unit) <= tolerance
+      and kept_units(regions, unit, end) <= tolerance
   }
 }
 

@@ -8,6 +8,10 @@ fn is_ignored(ranges: [(Small, Small)], at: Int) -> Bool {
   ranges.any(((start, length)) => start <= at < start + length / 3)
 }
 
+fn count_kept(ranges: [(Small, Small)], from: Int, to: Int) -> Int {
+  List.filled_by(to - from, i => from + i).count(unit => not is_ignored(ranges, unit))
+}
+
 test "a position moves back by the ignored units before it" (ranges: [(Small, Small)]) {
   ignored = ignoring(ranges)
   var kept = 0
@@ -17,7 +21,7 @@ test "a position moves back by the ignored units before it" (ranges: [(Small, Sm
   }
 }
 
-test "a range is nearly covered if a run of ignored units nearly reaches both its edges" (
+test "a range is nearly covered if an ignored unit has few kept ones on each side of it" (
   ranges: [(Small, Small)],
   start: Small,
   length: Small,
@@ -25,10 +29,9 @@ test "a range is nearly covered if a run of ignored units nearly reaches both it
   end = start + length + 1
   for tolerance in 0..4 {
     var is_covered = false
-    for from in start..min(start + tolerance + 1, end) {
-      var to = from
-      while is_ignored(ranges, to) { to += 1 }
-      if to > from and to + tolerance >= end { is_covered = true }
+    for unit in start..end {
+      furthest = max(count_kept(ranges, start, unit), count_kept(ranges, unit, end))
+      if is_ignored(ranges, unit) and furthest <= tolerance { is_covered = true }
     }
 
     expect ignoring(ranges).nearly_covers(start, end, tolerance) == is_covered

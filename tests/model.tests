@@ -130,10 +130,9 @@ test "the pairs are one to one, rightly judged, and as good as any others" (seed
 }
 
 fn Document.is_excused(self, span: Span) -> Bool {
-  for from in span.start..min(span.start + @tolerance + 1, span.end) {
-    var to = from
-    while @is_ignored(to) { to += 1 }
-    if to > from and to + @tolerance >= span.end { return true }
+  for unit in span.start..span.end {
+    furthest = max(@shift(span.start, unit), @shift(unit, span.end))
+    if @is_ignored(unit) and furthest <= @tolerance { return true }
   }
 
   false
@@ -343,6 +342,32 @@ test "a document that's stretched over all of the Ints has the same outcomes" (s
 
 fn scaled(spans: [Span], factor: Int) -> List<Span> {
   spans.map(span => Span { ..span, start: span.start * factor, end: span.end * factor })
+}
+
+test "how long the ignored regions are makes no difference" (seed: u64) {
+  for_documents(seed, (document, edit _) => {
+    padded = Document {
+      references: document.references.map(span => document.padded_span(span)),
+      predictions: document.predictions.map(span => document.padded_span(span)),
+      tolerance: document.tolerance,
+      ignore: document.ignore.map(each => Region {
+        start: document.padded(each.start),
+        end: document.padded(each.end),
+      }),
+    }
+
+    expect padded.report() == document.report()
+  })
+}
+
+// Where a position would be if each ignored unit were ten times as long.
+fn Document.padded(self, position: Int) -> Int {
+  kept = @units(0, position).size
+  kept + 10 * (position - kept)
+}
+
+fn Document.padded_span(self, span: Span) -> Span {
+  Span { ..span, start: @padded(span.start), end: @padded(span.end) }
 }
 
 test "two documents add up to what they give when they're joined" (seed: u64) {
