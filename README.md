@@ -55,7 +55,7 @@ Ranges that overlap are paired one to one, whatever their labels, for the greate
 
 `other` is an index into the other list. For a merge or a split, the part of the leftover that `other` covers beyond its own partner has to be longer than the tolerance, or be the whole leftover. So a nested name that wasn't found is `missed`, and a repeated prediction is `invented`.
 
-Ignored regions are cut out before anything is measured, so they add nothing to an overlap or to the distance between two edges. A range that's wholly inside one is always `ignored`.
+Ignored regions are cut out before anything is measured, so they add nothing to an overlap, to the distance between two edges, or to how far a range sticks out of another region. A range that's wholly inside one is always `ignored`.
 
 ## What comes out
 `report.tally` is one document's `Tally`, and `add` sums them.

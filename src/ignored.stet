@@ -13,6 +13,9 @@ pub type Ignored { cuts: List<Cut>, pub readonly regions: ProofOnly<List<Region>
 // `removed` is the length of this cut and all those before it.
 data Cut { start: Int, end: Int, removed: i128 }
 
+// Where a cut's two sides meet once the document has closed up.
+fn Cut.seam(self) -> i128 { @end - @removed }
+
 pub fn Ignored.new(regions: [Region]) -> Ignored {
   claim result.regions == regions
 
@@ -41,32 +44,25 @@ pub fn Ignored.new(regions: [Region]) -> Ignored {
 pub fn Ignored.closed_up(self, position: Int) -> Int {
   claim result == position_once_cut(@regions, position)
 
-  proof counts_up_to(self, @cuts.partition_point(cut => cut.start < position), position)
-  cut = @last_starting_before(position) else return position
+  count = @cuts.partition_point(cut => cut.start < position)
+  proof counts_up_to(self, count, position)
+  cut = @cuts.get(count - 1) else return position
   Int(max(position, cut.end) - cut.removed)
 }
 
 // Whether a range overlaps a region, and neither edge sticks out of it by more than the tolerance.
+// What's in other regions doesn't count as sticking out.
 pub fn Ignored.nearly_covers(self, start: Int, end: Int, tolerance: Int) -> Bool {
   proved require start < end and tolerance >= 0
   claim result == is_nearly_ignored(@regions, start, end, tolerance)
 
-  spec limit = min(start + tolerance + 1, end)
-  proof last_cut_decides(
-    self,
-    @cuts.partition_point(cut => cut.start < limit),
-    start,
-    end,
-    tolerance,
-  )
-
-  // Of the cuts that start early enough, the last one reaches furthest.
-  cut = @last_starting_before(Int(min(i128(start) + tolerance + 1, end))) else return false
-  start < cut.end and i128(end) - cut.end <= tolerance
-}
-
-fn Ignored.last_starting_before(self, position: Int) -> Cut? {
-  @cuts.get(@cuts.partition_point(cut => cut.start < position) - 1)
+  // Of the cuts that are near enough to the start, the last one is nearest to the end.
+  (from, to) = (@closed_up(start), @closed_up(end))
+  proof seams_are_in_order(self)
+  count = @cuts.partition_point(cut => cut.start < end and cut.seam() - from <= tolerance)
+  proof last_cut_decides(self, count, start, end, tolerance)
+  cut = @cuts.get(count - 1) else return false
+  start < cut.end and to - cut.seam() <= tolerance
 }
 
 pub spec fn is_ignored(regions: [Region], unit: Int) -> Bool {

@@ -54,28 +54,49 @@ proof fn counts_up_to(ignored: Ignored, count: Int, position: Int) {
   }
 }
 
-// Of the `count` cuts that start early enough to excuse a range, only the last has to be tried.
+proof fn cuts_close_up_to_their_seams(ignored: Ignored) {
+  claim every i, cut in ignored.cuts {
+    every unit in cut.start..cut.end { position_once_cut(ignored.regions, unit) == cut.seam() }
+  } by {
+    counts_up_to(ignored, if unit == cut.start { i } else { i + 1 }, unit)
+  }
+}
+
+proof fn seams_are_in_order(ignored: Ignored) {
+  spec cuts = ignored.cuts
+  spec regions = ignored.regions
+
+  claim every j in 0..cuts.size {
+    every i in 0..=j { cuts[i].seam() <= cuts[j].seam() }
+  } by {
+    cuts_close_up_to_their_seams(ignored)
+    prove position_once_cut(regions, cuts[i].start) <= position_once_cut(regions, cuts[j].start)
+  }
+}
+
+// Of the `count` cuts that come early enough to excuse a range, only the last has to be tried.
 proof fn last_cut_decides(ignored: Ignored, count: Int, start: Int, end: Int, tolerance: Int) {
   spec cuts = ignored.cuts
   spec regions = ignored.regions
-  spec limit = min(start + tolerance + 1, end)
+  spec from = position_once_cut(regions, start)
+  spec to = position_once_cut(regions, end)
 
   require 0 <= count <= cuts.size, Int.min_value() <= start < end <= Int.max_value(), tolerance >= 0
-  require count == 0 or cuts[count - 1].start < limit
-  require count == cuts.size or limit <= cuts[count].start
+  require count == 0 or (cuts[count - 1].start < end and cuts[count - 1].seam() - from <= tolerance)
+  require count == cuts.size or end <= cuts[count].start or cuts[count].seam() - from > tolerance
 
   claim is_nearly_ignored(regions, start, end, tolerance)
-    == (count > 0 and start < cuts[count - 1].end and end - cuts[count - 1].end <= tolerance)
+    == (count > 0 and start < cuts[count - 1].end and to - cuts[count - 1].seam() <= tolerance)
 
-  if count > 0 and start < cuts[count - 1].end and end - cuts[count - 1].end <= tolerance {
-    cut = cuts[count - 1]
-    prove is_all_ignored(regions, max(start, cut.start), min(end, cut.end))
-  } else {
-    // Cuts don't touch, so an unbroken run of ignored units is inside one of them.
-    prove every from in start..limit {
-      every to in from + 1..=end {
-        if is_all_ignored(regions, from, to) { count > 0 and to <= cuts[count - 1].end }
-      }
-    }
+  cuts_close_up_to_their_seams(ignored)
+  seams_are_in_order(ignored)
+  prove every unit in start..end {
+    kept_units(regions, start, unit) == position_once_cut(regions, unit) - from
+      and kept_units(regions, unit, end) == to - position_once_cut(regions, unit)
+  }
+
+  if count > 0 and start < cuts[count - 1].end and to - cuts[count - 1].seam() <= tolerance {
+    unit = max(start, cuts[count - 1].start)
+    prove is_ignored(regions, unit) and position_once_cut(regions, unit) == cuts[count - 1].seam()
   }
 }
