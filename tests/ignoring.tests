@@ -51,6 +51,14 @@ test "of two such candidates, the one that can be excused is left over, even if 
   expect compare([long, short], [short], 1, middle).references == [:ignored, :paired(0, :correct)]
 }
 
+test "the one that can be excused is still left over when other ranges are near" {
+  (outer, long, short) = (span(0, 10, "b"), span(9, 15), span(9, 10))
+  expect compare([outer, short, long], [outer, short], 1, middle).references
+    == [:paired(0, :correct), :paired(1, :correct), :ignored]
+  expect compare([outer, short], [outer, short, long], 1, middle).predictions
+    == [:paired(0, :correct), :paired(1, :correct), :ignored]
+}
+
 test "of two references that are alike once a region is cut out, the same one is always paired" {
   (short, long) = (span(0, 12), span(0, 14))
   found = [span(0, 10)]
