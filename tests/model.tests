@@ -25,6 +25,15 @@ fn random_document(edit rng: random.Rng) -> Document {
   }
 }
 
+fn long_document(edit rng: random.Rng) -> Document {
+  Document {
+    references: random_spans(edit rng, 60, 80),
+    predictions: random_spans(edit rng, 60, 80),
+    tolerance: rng.below(3),
+    ignore: random_spans(edit rng, 5, 80).map(span => Region { start: span.start, end: span.end }),
+  }
+}
+
 fn random_spans(edit rng: random.Rng, count: Int, width: Int) -> List<Span> {
   List.filled_by(count, _ => {
     start = rng.below(width)
@@ -74,21 +83,23 @@ fn Document.fit(self, reference: Span, prediction: Span) -> Fit {
   }
 }
 
-// Overlap, correct pairs, pairs with the right label and closeness, in order of importance.
-type Worth = (Int, Int, Int, Int)
+// Overlap, correct pairs, pairs with the right label, closeness, and minus the paired ranges that
+// could have been excused, in order of importance.
+type Worth = (Int, Int, Int, Int, Int)
 
 fn Document.worth(self, reference: Span, prediction: Span) -> Worth {
   is_correct = @fit(reference, prediction) == :correct
   has_right_label = reference.label == prediction.label
   distance =
     @shift(reference.start, prediction.start).abs() + @shift(reference.end, prediction.end).abs()
-  (@common(reference, prediction).size, Int(is_correct), Int(has_right_label), -distance)
+  excuses = Int(@is_excused(reference)) + Int(@is_excused(prediction))
+  (@common(reference, prediction).size, Int(is_correct), Int(has_right_label), -distance, -excuses)
 }
 
-fn plus(a: Worth, b: Worth) -> Worth { (a.0 + b.0, a.1 + b.1, a.2 + b.2, a.3 + b.3) }
+fn plus(a: Worth, b: Worth) -> Worth { (a.0 + b.0, a.1 + b.1, a.2 + b.2, a.3 + b.3, a.4 + b.4) }
 
 fn best_worth(rows: [List<Worth>], used: [Int]) -> Worth {
-  row = rows.first() else return (0, 0, 0, 0)
+  row = rows.first() else return (0, 0, 0, 0, 0)
   var best = best_worth(rows[1..], used)
   for column, worth in row {
     if worth.0 == 0 or used.has(column) { continue }
@@ -115,7 +126,7 @@ test "the pairs are one to one, rightly judged, and as good as any others" (seed
   for_documents(seed, (document, edit _) => {
     report = document.report()
     pairs = document.pairs(report)
-    var total = (0, 0, 0, 0)
+    var total = (0, 0, 0, 0, 0)
     for pair in pairs {
       expect report.predictions[pair.at.1] == :paired(pair.at.0, pair.fit)
       expect pair.fit == document.fit(pair.reference, pair.prediction)
@@ -270,13 +281,7 @@ test "the order of the input doesn't matter" (seed: u64) {
 
 test "nor does it in a document with long chains of ties" (seed: u64) {
   var rng = random.new(seed)
-  document = Document {
-    references: random_spans(edit rng, 60, 80),
-    predictions: random_spans(edit rng, 60, 80),
-    tolerance: rng.below(3),
-    ignore: random_spans(edit rng, 5, 80).map(span => Region { start: span.start, end: span.end }),
-  }
-
+  document = long_document(edit rng)
   expect_same_when_shuffled(document, edit rng)
 }
 
@@ -342,6 +347,25 @@ test "a document that's stretched over all of the Ints has the same outcomes" (s
 
 fn scaled(spans: [Span], factor: Int) -> List<Span> {
   spans.map(span => Span { ..span, start: span.start * factor, end: span.end * factor })
+}
+
+// Ties fall differently in the mirror, so this fails if a score is left to chance.
+test "a document has the same scores when it's read from right to left" (seed: u64) {
+  var rng = random.new(seed)
+  document = long_document(edit rng)
+  tally = document.report().tally
+  in_mirror = Document {
+    references: mirrored(document.references),
+    predictions: mirrored(document.predictions),
+    tolerance: document.tolerance,
+    ignore: document.ignore.map(each => Region { start: -each.end, end: -each.start }),
+  }.report().tally
+
+  expect in_mirror.strict() == tally.strict() and in_mirror.lenient() == tally.lenient()
+}
+
+fn mirrored(spans: [Span]) -> List<Span> {
+  spans.map(span => Span { ..span, start: -span.end, end: -span.start })
 }
 
 test "how long the ignored regions are makes no difference" (seed: u64) {
