@@ -18,7 +18,7 @@ SPEC.md is silent on these, so each has an answer for now.
 
 ## Other rules
 - If several pairs could have merged or split a leftover, its outcome names the one that covers most of it beyond its own partner, and then the one that starts first.
-- If pairings still tie after closer edges, the ranges' positions and labels settle it, including the parts that are ignored.
+- If pairings still tie after the README's tie-breaks, the ranges' positions and labels settle it, including the parts that are ignored.
 - Ignored regions that touch or overlap act as one, and an empty one ignores nothing.
 - Confusions with the same count are listed in the order of their labels' bytes.
 - If several inputs are bad, `compare` reports the first: the tolerance, and then the references, predictions and regions in order.

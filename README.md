@@ -37,7 +37,7 @@ A `Span` runs from `start` up to but not including `end`. Positions are any Ints
 `compare` fails with `InvalidInput` for a negative tolerance, a span that doesn't end after it starts, or a region that ends before it starts.
 
 ## How ranges are judged
-Ranges that overlap are paired one to one, whatever their labels, for the greatest total overlap. A tie goes to the pairing with more correct pairs, then more right labels, then closer edges. Ranges that don't overlap are never paired, even within the tolerance.
+Ranges that overlap are paired one to one, whatever their labels, for the greatest total overlap. A tie goes to the pairing with more correct pairs, then more right labels, then closer edges, then more ranges left over as `ignored`. Pairings that still tie have the same scores. Ranges that don't overlap are never paired, even within the tolerance.
 
 `report.references` and `report.predictions` have an outcome for each range, in the order that you gave them. That order doesn't change what becomes of a range, except that exact repeats get their outcomes in turn.
 

@@ -43,7 +43,7 @@ pub fn Side.new(take marks: List<Mark>, uncut_edges: fn(Size) -> (Int, Int)) -> 
   var order = List<Size>.filled_by(marks.size, index => index)
   order.sort_by(index => {
     mark = marks[index]
-    (mark.start, mark.end, mark.label, mark.is_excusable, uncut_edges(index))
+    (mark.start, mark.end, mark.label, uncut_edges(index))
   })
 
   Side { marks, order }

@@ -56,6 +56,7 @@ fn weigh(reference: Mark, prediction: Mark, tolerance: Int) -> Weight {
     correct: Int(fit(reference, prediction, tolerance) == :correct),
     same_label: Int(reference.label == prediction.label),
     closeness: -start.abs() - end.abs(),
+    excuses: -Int(reference.is_excusable) - Int(prediction.is_excusable),
   }
 }
 

@@ -5,6 +5,7 @@ pub data Weight {
   correct: Int = 0,
   same_label: Int = 0,
   closeness: i128 = 0,  // Minus the distance between the starts and between the ends.
+  excuses: Int = 0,     // Minus how many of the two would be ignored if they were left over.
 }
 
 pub Weight is Ordered
@@ -15,6 +16,7 @@ pub fn Weight.plus(self, other: Weight) -> Weight {
     correct: @correct + other.correct,
     same_label: @same_label + other.same_label,
     closeness: @closeness + other.closeness,
+    excuses: @excuses + other.excuses,
   }
 }
 
@@ -24,5 +26,6 @@ pub fn Weight.minus(self, other: Weight) -> Weight {
     correct: @correct - other.correct,
     same_label: @same_label - other.same_label,
     closeness: @closeness - other.closeness,
+    excuses: @excuses - other.excuses,
   }
 }
