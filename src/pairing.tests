@@ -52,3 +52,29 @@ test "interleaving keeps every item" {
   interleave(items, edit order)
   expect order.sorted() == items
 }
+
+// How many times the solver weighs an overlap, on average. Unlike a time, it's the same on any
+// machine.
+fn work_per_overlap(references: Side, predictions: Side) -> Int {
+  options = references.neighbors(predictions)
+  order = placing_order(references, predictions, options)
+  var work = 0
+  _ = assignment.solve(order, options, predictions.marks.size, (row, column) => {
+    work += 1
+    weigh(references.marks[row], predictions.marks[column], 0)
+  })
+
+  work / max(options.sum(each => each.size), 1)
+}
+
+// With a few thousand ranges, work that grows as their square is in the hundreds.
+const most_work = 50
+
+fn evenly(count: Size, stride: Int, length: Int, from: Int = 0) -> List<(Int, Int, Str)> {
+  List<(Int, Int, Str)>.filled_by(count, i => (from + stride * i, from + stride * i + length, "a"))
+}
+
+test "one long reference isn't searched again for each name under it" {
+  references = evenly(1, 0, 80_000) + evenly(4000, 20, 10, from: 5)
+  expect work_per_overlap(side(references), side(evenly(2000, 40, 40))) <= most_work
+}
