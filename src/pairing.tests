@@ -1,3 +1,5 @@
+import random
+
 fn side(ranges: [(Int, Int, Str)]) -> Side {
   Side(ranges.map(((start, end, label)) => Mark { start, end, label }), _ => (0, 0))
 }
@@ -77,4 +79,27 @@ fn evenly(count: Size, stride: Int, length: Int, from: Int = 0) -> List<(Int, In
 test "one long reference isn't searched again for each name under it" {
   references = evenly(1, 0, 80_000) + evenly(4000, 20, 10, from: 5)
   expect work_per_overlap(side(references), side(evenly(2000, 40, 40))) <= most_work
+}
+
+// Up to three layers, such as words, sections and a whole document. A layer's ranges may be apart,
+// end to end or overlapping, and with a bend they get steadily longer or shorter.
+fn random_layers(bend: Int, edit rng: random.Rng) -> Side {
+  var ranges = List<(Int, Int, Str)>()
+  for _ in 0..=rng.below(3) {
+    count = [1, 1, 20, 500, 1000, 2000, 2000, 2001][rng.below(8)]
+    quarter = 25_000_000 / count
+    ranges.append(
+      evenly(count, 4 * quarter, (1 + rng.below(8)) * quarter, from: (rng.below(5) - 2) * quarter)
+    )
+  }
+
+  side(ranges.map(((start, end, label)) => (bent(start, bend), bent(end, bend), label)))
+}
+
+fn bent(position: Int, bend: Int) -> Int { position * (600_000_000 + bend * position) }
+
+test "the solver's work keeps in step with the overlaps, however ranges are layered" (seed: u64) {
+  var rng = random.new(seed)
+  bend = rng.below(3) - 1
+  expect work_per_overlap(random_layers(bend, edit rng), random_layers(bend, edit rng)) <= most_work
 }
