@@ -1,4 +1,5 @@
 // Pairs references with predictions, one to one, for the greatest total overlap.
+import random
 import ./assignment
 import ./marks { Mark, Side, overlap, shifts }
 import ./optimal { Pairing, Prices, is_best, points_back }
@@ -68,7 +69,7 @@ fn placing_order(references: Side, predictions: Side, options: [List<Size>]) -> 
     if options[index].is_empty() { continue }
     mark = references.marks[index]
     if mark.start >= cluster_end {
-      interleave(cluster, edit order)
+      add_shuffled(cluster, edit order)
       cluster.clear()
     }
 
@@ -77,17 +78,21 @@ fn placing_order(references: Side, predictions: Side, options: [List<Size>]) -> 
     for other in options[index] { cluster_end = max(cluster_end, predictions.marks[other].end) }
   }
 
-  interleave(cluster, edit order)
+  add_shuffled(cluster, edit order)
   order
 }
 
-// Adds every second item, then every second one that's left, and so on. Unbroken speech is one long
-// chain of overlaps, and from left to right each search could run back to its start. This way short
-// chains are joined into longer ones, which takes n log n steps.
-fn interleave(items: [Size], edit order: List<Size>) {
-  var step = 1
-  while step <= items.size {
-    for at in step - 1..items.size by 2 * step { order.push(items[at]) }
-    step *= 2
+const block_size = 256
+
+// In any regular order, some document has each search run back along a whole chain of overlaps, or
+// through all of a long reference's. In a random one, few searches do. The seed is fixed, so ties
+// always fall the same way, and neighbors stay in blocks, which is twice as fast on a long chain.
+fn add_shuffled(items: [Size], edit order: List<Size>) {
+  var rng = random.new(0)
+  var blocks = items.chunks(block_size).map(block => copy block)
+  rng.shuffle(edit blocks)
+  for edit block in blocks {
+    rng.shuffle(edit block)
+    order.extend(block)
   }
 }

@@ -48,10 +48,10 @@ test "each edge may be off by the tolerance, and no more" {
   expect fit(reference, other, 2) == if is_close { :wrong_label } else { :wrong_label_and_edges }
 }
 
-test "interleaving keeps every item" {
-  items = List<Size>.filled_by(each(0..20), i => i)
+test "shuffling keeps every item" {
+  items = List<Size>.filled_by(each(0..3) * block_size + each(0..20), i => i)
   var order = List<Size>()
-  interleave(items, edit order)
+  add_shuffled(items, edit order)
   expect order.sorted() == items
 }
 

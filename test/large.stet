@@ -30,6 +30,9 @@ fn main() {
   run("one long reference", whole, names, hits: 1)
   run("speech under one long reference", turns(n, edit rng) + whole, turns(n, edit rng))
   run("speech under one long prediction", turns(n, edit rng), turns(n, edit rng) + whole)
+  around = spans(1, _ => (-1, 20 * n))
+  wide_frames = spans(n / 2, i => (40 * i, 40 * i + 40))
+  run("frames over names and one long reference", names + around, wide_frames, hits: n / 2)
 
   // Every range overlaps all of the other side's.
   pile = 300 * scale
