@@ -81,6 +81,12 @@ test "one long reference isn't searched again for each name under it" {
   expect work_per_overlap(side(references), side(evenly(2000, 40, 40))) <= most_work
 }
 
+test "nor is it searched for each phrase that could just as well take a word's place" {
+  whole = evenly(1, 0, 200_000)
+  references = whole + evenly(4000, 40, 20) + evenly(16_000, 10, 5, from: 5)
+  expect work_per_overlap(side(references), side(whole + evenly(4000, 40, 60))) <= most_work
+}
+
 // Up to three layers, such as words, sections and a whole document. A layer's ranges may be apart,
 // end to end or overlapping, and with a bend they get steadily longer or shorter.
 fn random_layers(bend: Int, edit rng: random.Rng) -> Side {
