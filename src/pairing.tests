@@ -109,3 +109,21 @@ test "the solver's work keeps in step with the overlaps, however ranges are laye
   bend = rng.below(3) - 1
   expect work_per_overlap(random_layers(bend, edit rng), random_layers(bend, edit rng)) <= most_work
 }
+
+// One range over the whole document, and layers whose edges are on a grid, so that most moves tie.
+fn tied_layers(count: Int, edit rng: random.Rng) -> Side {
+  var ranges = evenly(1, 0, 200_000)
+  for _ in 0..count {
+    stride = [10, 20, 40][rng.below(3)]
+    length = 5 * (1 + rng.below(3 * stride / 10))
+    ranges.append(evenly(160_000 / stride, stride, length, from: 5 * rng.below(4)))
+  }
+
+  side(ranges)
+}
+
+test "it does so too when both sides have a long range, and most moves tie" (seed: u64) {
+  set_time_limit(120s)
+  var rng = random.new(seed)
+  expect work_per_overlap(tied_layers(2, edit rng), tied_layers(1, edit rng)) <= most_work
+}
