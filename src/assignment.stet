@@ -20,10 +20,13 @@ pub type Assignment {
 // that lead to it from the new row, in which each row takes the column of the next.
 data Move { cost: Weight, row: Size, column: Size? }
 
-// A column that a search has reached, and whose row would have to move.
-data Claimed { cost: Weight, column: Size }
+// A column that a search has reached. Its row would have to move, and has this many options.
+data Claimed { cost: Weight, column: Size, option_count: Size }
 
-fn is_cheaper(a: Claimed, b: Claimed) -> Bool { a.cost < b.cost }
+// A tie goes to the row with fewer options, since the search may end before it gets to the other.
+fn is_cheaper(a: Claimed, b: Claimed) -> Bool {
+  (a.cost, a.option_count) < (b.cost, b.option_count)
+}
 
 // `options[row]` has the columns that a row may take, and `order` has each row once. Any order
 // gives the same total weight.
@@ -80,7 +83,8 @@ fn Assignment.place(
       }
 
       @best_moves[column] = Move { cost, row, column }
-      queue.push(Claimed { cost, column }, is_cheaper)
+      option_count = options[@holder(column)].size
+      queue.push(Claimed { cost, column, option_count }, is_cheaper)
     }
 
     next = @pop_cheapest(edit queue) else break
