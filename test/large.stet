@@ -4,6 +4,7 @@ import random
 import stretches { Region, Span }
 
 data WrongAnswer { shape: Text }
+data TooSlow { shape: Text }
 
 fn main() {
   scale = if Env.args() is [arg] { arg.to_int() else panic("the scale is a number") } else { 1 }
@@ -15,6 +16,17 @@ fn main() {
 
   gaps = List.filled_by(n, i => Region { start: 20 * i + 10, end: 20 * i + 20 })
   run("ignored gaps", names, spans(n, i => (20 * i, 20 * i + 15)), hits: n, ignore: gaps)
+
+  // Nothing overlaps here, once the region is cut out.
+  across = spans(n, i => (-1 - i, 20 * n + 1))
+  run(
+    "ignored names under a pile",
+    names,
+    across,
+    hits: 0,
+    ignore: [Region { start: 0, end: 20 * n }],
+    ignored: (n, 0),
+  )
 
   // Each range overlaps two of the other side's, so the whole document is one chain.
   frames = spans(n, i => (10 * i, 10 * i + 10))
@@ -73,17 +85,25 @@ fn crowd(count: Size, edit rng: random.Rng) -> List<Span> {
   all
 }
 
+// `ignored` is how many references and predictions should be left out of the score.
 fn run(
   shape: Str,
   references: [Span],
   predictions: [Span],
   hits: Int? = none,
   ignore: [Region] = [],
+  ignored: (Int, Int) = (0, 0),
 ) {
   started = Clock.monotonic()
   score = stretches.compare(references, predictions, 1, ignore).tally.lenient()
-  Console.print("{shape}: {score.hits} hits in {Clock.monotonic() - started}")
-  is_complete = score.references == references.size and score.predictions == predictions.size
+  elapsed = Clock.monotonic() - started
+  Console.print("{shape}: {score.hits} hits in {elapsed}")
+
+  // At the usual size, each shape takes under a second.
+  if Env.args().is_empty() and elapsed > 20s { fail TooSlow { shape } }
+
+  is_complete = score.references == references.size - ignored.0
+    and score.predictions == predictions.size - ignored.1
   if not is_complete or (hits is some(expected) and score.hits != expected) {
     fail WrongAnswer { shape }
   }
