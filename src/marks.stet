@@ -26,10 +26,11 @@ pub fn shifts(reference: Mark, prediction: Mark) -> (i128, i128) {
 
 // The references or the predictions. `marks` is in the caller's order, and `order` has their
 // indexes by position. Whatever can meet a tie goes through `order`, so that no result depends on
-// how the caller listed the ranges.
+// how the caller listed the ranges. It leaves out the marks with no length, which overlap nothing
+// and would only slow a sweep.
 pub type Side { pub readonly marks: List<Mark>, pub readonly order: List<Size> }
   claim every index in @order { index < @marks.size }
-  claim every index in 0..@marks.size { @order.has(index) }
+  claim every index in 0..@marks.size { @order.has(index) == (@marks[index].length() > 0) }
   claim every j in 0..@order.size {
     every i in 0..j { @marks[@order[i]].start <= @marks[@order[j]].start }
   }
