@@ -40,8 +40,10 @@ pub type Side { pub readonly marks: List<Mark>, pub readonly order: List<Size> }
 pub fn Side.new(take marks: List<Mark>, uncut_edges: fn(Size) -> (Int, Int)) -> Side {
   claim result.marks == old marks
 
-  // The key has all of a range, so only exact repeats are left in the caller's order.
   var order = List<Size>.filled_by(marks.size, index => index)
+  order.retain(index => marks[index].length() > 0)
+
+  // The key has all of a range, so only exact repeats are left in the caller's order.
   order.sort_by(index => {
     mark = marks[index]
     (mark.start, mark.end, mark.label, uncut_edges(index))
@@ -69,7 +71,7 @@ pub fn Side.neighbors(self, other: Side) -> List<List<Size>> {
 
     mark = @marks[index]
     next = other.advance(edit open, next, mark.start)
-    if mark.length() > 0 { neighbors[index] = other.overlapping(mark, open, next) }
+    neighbors[index] = other.overlapping(mark, open, next)
   }
 
   neighbors
@@ -106,7 +108,7 @@ fn Side.overlapping(self, mark: Mark, open: [Size], started: Size) -> List<Size>
       overlap(mark, @marks[@order[k]]) == 0 or found.has(@order[k])
     }
 
-    if @marks[@order[next]].length() > 0 { found.push(@order[next]) }
+    found.push(@order[next])
     next += 1
   }
 

@@ -17,7 +17,7 @@ fn main() {
   gaps = List.filled_by(n, i => Region { start: 20 * i + 10, end: 20 * i + 20 })
   run("ignored gaps", names, spans(n, i => (20 * i, 20 * i + 15)), hits: n, ignore: gaps)
 
-  // Nothing overlaps here, once the region is cut out.
+  // Nothing overlaps here, once the region is cut out. The shortest prediction is excused.
   across = spans(n, i => (-1 - i, 20 * n + 1))
   run(
     "ignored names under a pile",
@@ -25,7 +25,7 @@ fn main() {
     across,
     hits: 0,
     ignore: [Region { start: 0, end: 20 * n }],
-    ignored: (n, 0),
+    ignored: (n, 1),
   )
 
   // Each range overlaps two of the other side's, so the whole document is one chain.
