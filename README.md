@@ -87,6 +87,7 @@ Proved of a document:
 Proved of scores and totals:
 - Strict hits are the `correct` pairs, and lenient hits add those with `loose_edges`. Both are out of the ranges that aren't `ignored`.
 - Precision, recall and F1 are those counts divided, and the lenient ones are never below the strict ones, even after rounding.
+- A habit is always the commoner of the two errors. If an edge only errs one way, there's a habit just when it has done so five times or more.
 - A new `Tally` is empty, and `add` sums each category's count, each score's hits and totals, the edge shifts and the confused labels.
 
 The solver that chooses the pairs is only proved to pair ranges that overlap. The rest of its answer is checked on every call, by a check that's proved to let no wrong answer through. A failure would be a bug in this package, and panics:
@@ -98,5 +99,5 @@ Only tested:
 - That the order of the input changes neither the tally nor any range's outcome.
 - That adding a wholly ignored range leaves the other ranges' outcomes as they were.
 - That two documents' tallies add up to what one joined document gives.
-- `mean()`, `habit()`, the order of confusions with the same count, the summary, and which bad input a refusal names.
+- `mean()`, how large a lead makes a habit when an edge errs both ways, the order of confusions with the same count, the summary, and which bad input a refusal names.
 - That `compare` ends without a panic, including at both ends of the Ints, and its speed.

@@ -32,6 +32,16 @@ pub proof fn scores_are_shares_of_counts(score: Score) {
   }
 }
 
+// A program is never told that it leans the way that it errs less often, or that it has no habit
+// when it keeps making the same error.
+pub proof fn a_habit_follows_the_errors(shifts: Shifts) {
+  claim if shifts.habit() == :early { shifts.early > shifts.late }
+  claim if shifts.habit() == :late { shifts.late > shifts.early }
+  claim if min(shifts.early, shifts.late) == 0 {
+    (shifts.habit() is not none) == (shifts.early + shifts.late >= 5)
+  }
+}
+
 // Whatever isn't ignored is scored, and earns credit at most once.
 pub fn no_range_earns_credit_twice(
   references: [Span],
