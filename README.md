@@ -53,7 +53,7 @@ Ranges that overlap are paired one to one, whatever their labels, for the greate
 | `missed` | Any other leftover reference. |
 | `invented` | Any other leftover prediction. |
 
-`other` is an index into the other list. For a merge or a split, the part of the leftover that `other` covers beyond its own partner has to be longer than the tolerance, or be the whole leftover. So a nested name that wasn't found is `missed`, and a repeated prediction is `invented`.
+`other` is an index into the other list. For a merge or a split, the part of the leftover that `other` covers beyond its own partner has to be longer than the tolerance, or be the whole leftover. So a name isn't `merged` just for being nested in one that was found, and a prediction isn't `split` just for repeating one that was paired.
 
 Ignored regions are cut out before anything is measured, so they add nothing to an overlap, to the distance between two edges, or to how far a range sticks out of another region. A range that's wholly inside one is always `ignored`.
 
@@ -71,7 +71,7 @@ Ignored regions are cut out before anything is measured, so they add nothing to 
 Edges are measured on pairs that have the right label and aren't part of a split or a merge, and a shift within the tolerance counts too. There's a habit when the early and late counts differ by more than twice the square root of their sum, as with 5 to 0 or 61 to 39. That says which way the errors lean, so look at `exact` to see how common they are.
 
 ## Speed
-A document with a million ranges on each side takes a second or two and under a gigabyte, whether they're apart or end to end. Piles are slower, up to the cube of their depth. With ten ranges over every position, a million on each side take about 10 s. If all the ranges overlap each other, 900 on each side can take 4 s, and 3,000 over two minutes. test/large.stet times these shapes.
+A document with a million ranges on each side takes a second or two and under a gigabyte, whether they're apart or end to end. Piles are slower, up to the cube of their depth. With ten ranges over every position, a million on each side take about 10 s. If all the ranges overlap each other, 900 on each side can take 4 s, and 3,000 about two minutes. Memory grows with the number of overlaps. test/large.stet times these shapes.
 
 ## What's proved
 The proofs cover every call that returns. They measure overlaps and distances by counting the units that aren't ignored, one at a time, so they cover the cutting out of regions too. The claims are on `compare`, in src/rules.stet and in proved.stet.
@@ -96,8 +96,9 @@ The solver that chooses the pairs is only proved to pair ranges that overlap. Th
 
 Only tested:
 - Ties between pairings, against a plain version that tries every pairing, and ties between the ranges that a merge or a split could name.
+- That no score depends on how a remaining tie falls.
 - That the order of the input changes neither the tally nor any range's outcome.
-- That adding a wholly ignored range leaves the other ranges' outcomes as they were.
+- That adding a wholly ignored range, or putting more units inside an ignored region, leaves the other outcomes as they were.
 - That two documents' tallies add up to what one joined document gives.
 - `mean()`, how large a lead makes a habit when an edge errs both ways, the order of confusions with the same count, the summary, and which bad input a refusal names.
 - That `compare` ends without a panic, including at both ends of the Ints, and its speed.
