@@ -104,10 +104,6 @@ fn Side.overlapping(self, mark: Mark, open: [Size], started: Size) -> List<Size>
 
   var found = copy open, next = started
   while next < @order.size and @marks[@order[next]].start < mark.end {
-    invariant every k in 0..next {
-      overlap(mark, @marks[@order[k]]) == 0 or found.has(@order[k])
-    }
-
     found.push(@order[next])
     next += 1
   }

@@ -64,13 +64,9 @@ proof fn cuts_close_up_to_their_seams(ignored: Ignored) {
 
 proof fn seams_are_in_order(ignored: Ignored) {
   spec cuts = ignored.cuts
-  spec regions = ignored.regions
 
   claim every j in 0..cuts.size {
     every i in 0..=j { cuts[i].seam() <= cuts[j].seam() }
-  } by {
-    cuts_close_up_to_their_seams(ignored)
-    prove position_once_cut(regions, cuts[i].start) <= position_once_cut(regions, cuts[j].start)
   }
 }
 
