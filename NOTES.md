@@ -17,7 +17,7 @@ SPEC.md is silent on these, so each has an answer for now.
 5. Totals across documents come from summed counts, and never from averaged scores.
 6. A range that's wholly inside an ignored region neither helps nor hurts.
 7. The order in which I list my ranges doesn't change my results: neither the tally, nor what becomes of each range.
-8. How many units an ignored region holds doesn't change my results.
+8. Inserting more text inside an ignored region, and moving what follows along, doesn't change my results.
 
 ## Other rules
 - If several pairs could have merged or split a leftover, its outcome names the one that covers most of it beyond its own partner, and then the one that starts first.
