@@ -59,7 +59,12 @@ fn edges_table(tally: Tally) -> Text {
 
 fn edge_row(name: Str, shifts: Shifts) -> List<Text> {
   habit = shifts.habit()?.name else "none"
-  [name, "{shifts.early}", "{shifts.exact}", "{shifts.late}", number(shifts.mean(), 2), habit]
+  [name, "{shifts.early}", "{shifts.exact}", "{shifts.late}", mean_shift(shifts), habit]
+}
+
+fn mean_shift(shifts: Shifts) -> Text {
+  text = number(shifts.mean(), 2)
+  if text == "-0.00" { "0.00" } else { text }
 }
 
 fn confusions_table(confusions: [Confusion]) -> Text {

@@ -18,3 +18,17 @@ test "a label can't break the table" {
   text = summary(compare([span(0, 9, "a\nb")], [span(0, 9, "c")]).tally)
   expect text.lines().last() == "a\u{FFFD}b    c              1"
 }
+
+// The start's mean shift as it's printed, when one of `count` predictions starts 1 early.
+fn mean_with_one_early(count: Size) -> Text {
+  references = List.filled_by(count, i => span(20 * i, 20 * i + 10))
+  predictions = [span(-1, 10)] + references[1..]
+  text = summary(compare(references, predictions).tally)
+  text.lines()[16].words().list()[4]
+}
+
+test "a mean shift that rounds to zero has no sign" {
+  expect mean_with_one_early(300) == "0.00"
+  expect mean_with_one_early(201) == "0.00"
+  expect mean_with_one_early(200) == "-0.01"
+}
