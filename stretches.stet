@@ -6,6 +6,7 @@ pub module
 import ./src/counts
 import ./src/habits
 import ./src/ignored { Ignored, is_all_ignored, is_nearly_ignored }
+import ./src/label_rows
 import ./src/marks { Mark, Side }
 import ./src/outcomes
 import ./src/pairing
@@ -26,6 +27,9 @@ pub type Score = counts.Score
 pub type Confusion = tally.Confusion
 pub type Shifts = habits.Shifts
 pub type Habit = habits.Habit
+pub type LabelRow = label_rows.LabelRow
+pub type ReferenceCounts = label_rows.ReferenceCounts
+pub type PredictionCounts = label_rows.PredictionCounts
 
 // A labeled range, from `start` up to but not including `end`. The unit is the caller's, such as
 // bytes, tokens, samples or milliseconds.

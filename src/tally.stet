@@ -2,6 +2,7 @@
 // what one long document would have.
 import ./counts { Counts, Score }
 import ./habits { Shifts }
+import ./label_rows { LabelRow, Rows, row_for }
 import ./marks { Mark, shifts }
 import ./outcomes { PredictionOutcome, ReferenceOutcome, agree }
 import ./rules { edge_shifts, mistaken_labels }
@@ -15,6 +16,8 @@ pub type Tally {
 
   // The pairs with a wrong label, by the reference's label and then the prediction's.
   confused: Map<(Text, Text), Int> = Map(),
+
+  by_label: Rows = Map(),
 }
   claim every _, count in @confused { count > 0 }
 
@@ -60,7 +63,10 @@ pub fn of_document(
 
   claim result.starts.are_of(starts) and result.ends.are_of(ends)
 
-  var tally = Tally { counts: counts.of_outcomes(of_references, of_predictions) }
+  var tally = Tally {
+    counts: counts.of_outcomes(of_references, of_predictions),
+    by_label: label_rows.of_outcomes(references, predictions, of_references, of_predictions),
+  }
 
   // The edge where a range was split or merged would pass for a very early or late one.
   var split_references = Set<Size>(), merging_predictions = Set<Size>()
@@ -94,6 +100,9 @@ pub fn of_document(
       (start, end) = shifts(references[index], predictions[partner])
       tally.starts.record(start)
       tally.ends.record(end)
+      edit row = tally.by_label[references[index].label]
+      row.starts.record(start)
+      row.ends.record(end)
     }
   }
 
@@ -110,6 +119,7 @@ pub fn Tally.add(edit self, other: Tally) {
   @starts = @starts.plus(other.starts)
   @ends = @ends.plus(other.ends)
   for labels, count in other.confused { @confused.get_or_insert(labels, 0) += count }
+  for label, row in other.by_label { row_for(edit @by_label, label).add(row) }
 }
 
 // Credits the pairs that have the right label, and both edges within the tolerance.
@@ -117,6 +127,16 @@ pub fn Tally.strict(self) -> Score { @counts.score(@counts.correct) }
 
 // Credits the pairs that have the right label, wherever their edges are.
 pub fn Tally.lenient(self) -> Score { @counts.score(@counts.correct + @counts.loose_edges) }
+
+// A row for each label that has a range that isn't ignored, in the order of the labels' bytes.
+pub fn Tally.rows(self) -> List<LabelRow> {
+  var rows = @by_label.values()
+  rows.sort_by(row => row.label[..])
+  rows
+}
+
+// One label's row, or none if it has no ranges but ignored ones.
+pub fn Tally.row(self, label: Str) -> LabelRow? { @by_label.get(label) }
 
 // The table of confused labels, commonest first, and then in the order of their labels' bytes.
 pub fn Tally.confusions(self) -> List<Confusion> {

@@ -1,9 +1,13 @@
 // Compares the package with a plain version, which treats a range as a list of units and tries
 // every pairing. It calls nothing of the package's.
 import random
-import stretches { Fit, Region, Report, Shifts, Span, compare, summary }
+import stretches {
+  Fit, LabelRow, PredictionCounts, ReferenceCounts, Region, Report, Score, Shifts, Span, compare,
+  summary,
+}
 
 const page_size = 24
+const labels: List<Text> = ["a", "b"]
 
 data Document {
   references: List<Span>,
@@ -210,16 +214,19 @@ fn shifts_of(amounts: [Int]) -> Shifts {
   }
 }
 
+fn Document.measured_pairs(self, report: Report) -> List<Pair> {
+  @pairs(report).filter(pair => {
+    pair.reference.label == pair.prediction.label
+      and not report.predictions.has(:split(pair.at.0))
+      and not report.references.has(:merged(pair.at.1))
+  })
+}
+
 test "the edges and confusions are those of the pairs" (seed: u64) {
   for_documents(seed, (document, edit _) => {
     report = document.report()
     pairs = document.pairs(report)
-    clean = pairs.filter(pair => {
-      pair.reference.label == pair.prediction.label
-        and not report.predictions.has(:split(pair.at.0))
-        and not report.references.has(:merged(pair.at.1))
-    })
-
+    clean = document.measured_pairs(report)
     starts = clean.map(pair => document.shift(pair.reference.start, pair.prediction.start))
     ends = clean.map(pair => document.shift(pair.reference.end, pair.prediction.end))
     expect report.tally.starts == shifts_of(starts) and report.tally.ends == shifts_of(ends)
@@ -231,7 +238,66 @@ test "the edges and confusions are those of the pairs" (seed: u64) {
   })
 }
 
+fn indexes_where(spans: [Span], is_wanted: fn(Span) -> Bool) -> List<Size> {
+  List<Size>.filled_by(spans.size, index => index).filter(index => is_wanted(spans[index]))
+}
+
+fn Document.row(self, report: Report, label: Str) -> LabelRow? {
+  expected = indexes_where(@references, span => span.label == label).map(i => report.references[i])
+  found = indexes_where(@predictions, span => span.label == label).map(j => report.predictions[j])
+  if expected.all(each => each is :ignored) and found.all(each => each is :ignored) { return none }
+  pairs = @measured_pairs(report).filter(pair => pair.reference.label == label)
+  LabelRow {
+    label,
+    references: ReferenceCounts {
+      correct: expected.count(each => each is :paired(_, :correct)),
+      loose_edges: expected.count(each => each is :paired(_, :loose_edges)),
+      wrong_label: expected.count(each => each is :paired(_, :wrong_label)),
+      wrong_label_and_edges: expected.count(each => each is :paired(_, :wrong_label_and_edges)),
+      merged: expected.count(each => each is :merged(_)),
+      missed: expected.count(each => each is :missed),
+    },
+    predictions: PredictionCounts {
+      correct: found.count(each => each is :paired(_, :correct)),
+      loose_edges: found.count(each => each is :paired(_, :loose_edges)),
+      wrong_label: found.count(each => each is :paired(_, :wrong_label)),
+      wrong_label_and_edges: found.count(each => each is :paired(_, :wrong_label_and_edges)),
+      split: found.count(each => each is :split(_)),
+      invented: found.count(each => each is :invented),
+    },
+    starts: shifts_of(pairs.map(pair => @shift(pair.reference.start, pair.prediction.start))),
+    ends: shifts_of(pairs.map(pair => @shift(pair.reference.end, pair.prediction.end))),
+  }
+}
+
+test "each label's row is that of its own ranges" (seed: u64) {
+  for_documents(seed, (document, edit _) => {
+    report = document.report()
+    expect report.tally.rows() == labels.filter_map(label => document.row(report, label))
+    for label in labels {
+      expect report.tally.row(label) == document.row(report, label)
+    }
+  })
+}
+
 // The rest are laws, which need no plain version.
+
+test "the rows' scores add up to the tally's" (seed: u64) {
+  for_documents(seed, (document, edit rng) => {
+    var total = document.report().tally
+    total.add(random_document(edit rng).report().tally)
+    expect summed(total.rows().map(row => row.strict())) == total.strict()
+    expect summed(total.rows().map(row => row.lenient())) == total.lenient()
+  })
+}
+
+fn summed(scores: [Score]) -> Score {
+  Score {
+    hits: scores.sum(score => score.hits),
+    references: scores.sum(score => score.references),
+    predictions: scores.sum(score => score.predictions),
+  }
+}
 
 // Names a range without its index. Exact repeats are numbered in the order that they're listed.
 fn name(spans: [Span], index: Size) -> Text {
@@ -434,6 +500,7 @@ test "marking an ignored region changes nothing but the count of what's ignored"
     expect after.tally.lenient() == before.tally.lenient()
     expect after.tally.starts == before.tally.starts and after.tally.ends == before.tally.ends
     expect after.tally.confusions() == before.tally.confusions()
+    expect after.tally.rows() == before.tally.rows()
   })
 }
 

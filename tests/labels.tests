@@ -1,0 +1,97 @@
+import stretches {
+  LabelRow, PredictionCounts, ReferenceCounts, Region, Score, Shifts, Tally, compare,
+}
+import ./helpers { span }
+
+fn four_labels() -> Tally {
+  compare(
+    [span(0, 10, "person"), span(20, 30, "person"), span(40, 50, "place"), span(60, 70, "org")],
+    [span(0, 10, "person"), span(18, 30, "person"), span(40, 50, "org"), span(80, 90, "date")],
+  ).tally
+}
+
+fn row_of(tally: Tally, label: Str) -> LabelRow { tally.row(label) else panic("it has a row") }
+
+fn figures(score: Score) -> List<F64?> { [score.precision(), score.recall(), score.f1()] }
+
+test "a range counts under its own label" {
+  expect four_labels().rows() == [
+    LabelRow { label: "date", predictions: PredictionCounts { invented: 1 } },
+    LabelRow {
+      label: "org",
+      references: ReferenceCounts { missed: 1 },
+      predictions: PredictionCounts { wrong_label: 1 },
+    },
+    LabelRow {
+      label: "person",
+      references: ReferenceCounts { correct: 1, loose_edges: 1 },
+      predictions: PredictionCounts { correct: 1, loose_edges: 1 },
+      starts: Shifts { early: 1, exact: 1, total: -2 },
+      ends: Shifts { exact: 2 },
+    },
+    LabelRow { label: "place", references: ReferenceCounts { wrong_label: 1 } },
+  ]
+}
+
+test "each label has its own scores" {
+  tally = four_labels()
+  expect figures(row_of(tally, "date").strict()) == [0.0, none, 0.0]
+  expect figures(row_of(tally, "place").strict()) == [none, 0.0, 0.0]
+  expect figures(row_of(tally, "person").strict()) == [0.5, 0.5, 0.5]
+  expect figures(row_of(tally, "person").lenient()) == [1.0, 1.0, 1.0]
+  expect row_of(tally, "person").starts.mean() == -1.0
+  expect tally.row("Person") is none
+}
+
+test "rows are in the order of their labels' bytes" {
+  references = ["é", "b", "a9", "", "a10", "Z"].map(label => span(0, 1, label))
+  expect compare(references, []).tally.rows().map(row => row.label)
+    == ["", "Z", "a10", "a9", "b", "é"]
+}
+
+test "labels can have opposite habits, which the total hides" {
+  references = List.filled_by(10, i => span(20 * i, 20 * i + 10, if i < 5 { "a" } else { "b" }))
+  predictions = references.map(each => {
+    span(each.start + if each.label == "a" { -1 } else { 1 }, each.end, each.label)
+  })
+
+  tally = compare(references, predictions).tally
+  expect tally.starts.habit() is none
+  expect row_of(tally, "a").starts.habit() == :early and row_of(tally, "b").starts.habit() == :late
+}
+
+fn two_documents(is_swapped: Bool) -> Tally {
+  var first = compare([span(0, 10)], [span(0, 10)]).tally
+  var second = compare(
+    [span(0, 10), span(20, 30), span(40, 50), span(60, 70, "b")],
+    [span(60, 70, "b"), span(80, 90, "b")],
+  ).tally
+
+  if is_swapped { swap(edit first, edit second) }
+  first.add(second)
+  first
+}
+
+test "adding tallies sums the rows, label by label" {
+  total = two_documents(is_swapped: each(false, true))
+  expect figures(row_of(total, "a").strict()) == [1.0, 0.25, 0.4]
+  expect figures(row_of(total, "b").strict()) == [0.5, 1.0, 2.0 / 3.0]
+}
+
+test "a label whose ranges are all ignored has no row" {
+  references = [span(0, 10), span(50, 60, "b")]
+  predictions = [span(0, 10), span(52, 58, "c")]
+  ignore = [Region { start: 50, end: 60 }]
+  tally = compare(references, predictions, 0, ignore).tally
+  expect tally.rows().map(row => row.label) == ["a"]
+
+  only_ignored = compare(references[1..], predictions[1..], 0, ignore).tally
+  expect only_ignored.rows().is_empty()
+}
+
+test "a nearly ignored range gives its label a row only if it's paired" {
+  references = [span(49, 60, "b")]
+  ignore = [Region { start: 50, end: 60 }]
+  expect compare(references, [], 1, ignore).tally.row("b") is none
+  expect compare(references, [span(40, 50)], 1, ignore).tally.row("b") is not none
+}
