@@ -7,6 +7,7 @@ import ./src/counts
 import ./src/habits
 import ./src/ignored { Ignored, is_all_ignored, is_nearly_ignored }
 import ./src/label_rows
+import ./src/macro_average
 import ./src/marks { Mark, Side }
 import ./src/outcomes
 import ./src/pairing
@@ -30,6 +31,7 @@ pub type Habit = habits.Habit
 pub type LabelRow = label_rows.LabelRow
 pub type ReferenceCounts = label_rows.ReferenceCounts
 pub type PredictionCounts = label_rows.PredictionCounts
+pub type MacroAverage = macro_average.MacroAverage
 
 // A labeled range, from `start` up to but not including `end`. The unit is the caller's, such as
 // bytes, tokens, samples or milliseconds.

@@ -3,6 +3,7 @@
 import ./counts { Counts, Score }
 import ./habits { Shifts }
 import ./label_rows { LabelRow, Rows, row_for }
+import ./macro_average { MacroAverage }
 import ./marks { Mark, shifts }
 import ./outcomes { PredictionOutcome, ReferenceOutcome, agree }
 import ./rules { edge_shifts, mistaken_labels }
@@ -137,6 +138,16 @@ pub fn Tally.rows(self) -> List<LabelRow> {
 
 // One label's row, or none if it has no ranges but ignored ones.
 pub fn Tally.row(self, label: Str) -> LabelRow? { @by_label.get(label) }
+
+// The mean of the rows' strict figures, or none if there are no rows.
+pub fn Tally.strict_macro(self) -> MacroAverage? {
+  macro_average.of(@rows().map(row => row.strict()))
+}
+
+// The same for their lenient figures.
+pub fn Tally.lenient_macro(self) -> MacroAverage? {
+  macro_average.of(@rows().map(row => row.lenient()))
+}
 
 // The table of confused labels, commonest first, and then in the order of their labels' bytes.
 pub fn Tally.confusions(self) -> List<Confusion> {

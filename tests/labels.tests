@@ -1,5 +1,6 @@
+import random
 import stretches {
-  LabelRow, PredictionCounts, ReferenceCounts, Region, Score, Shifts, Tally, compare,
+  LabelRow, MacroAverage, PredictionCounts, ReferenceCounts, Region, Score, Shifts, Tally, compare,
 }
 import ./helpers { span }
 
@@ -84,9 +85,11 @@ test "a label whose ranges are all ignored has no row" {
   ignore = [Region { start: 50, end: 60 }]
   tally = compare(references, predictions, 0, ignore).tally
   expect tally.rows().map(row => row.label) == ["a"]
+  expect tally.strict_macro() == all_three(1.0) and tally.lenient_macro() == all_three(1.0)
 
   only_ignored = compare(references[1..], predictions[1..], 0, ignore).tally
   expect only_ignored.rows().is_empty()
+  expect only_ignored.strict_macro() is none and only_ignored.lenient_macro() is none
 }
 
 test "a nearly ignored range gives its label a row only if it's paired" {
@@ -94,4 +97,43 @@ test "a nearly ignored range gives its label a row only if it's paired" {
   ignore = [Region { start: 50, end: 60 }]
   expect compare(references, [], 1, ignore).tally.row("b") is none
   expect compare(references, [span(40, 50)], 1, ignore).tally.row("b") is not none
+}
+
+fn all_three(figure: F64) -> MacroAverage {
+  MacroAverage { precision: figure, recall: figure, f1: figure }
+}
+
+test "in the macro average, a figure with nothing to divide by counts as zero" {
+  expect four_labels().strict_macro() == all_three(0.125)
+  expect four_labels().lenient_macro() == all_three(0.25)
+}
+
+test "the macro average of several documents comes from their summed rows" {
+  total = two_documents(is_swapped: each(false, true))
+  expected = MacroAverage { precision: 0.75, recall: 0.625, f1: (0.4 + 2.0 / 3.0) / 2.0 }
+  expect total.strict_macro() == expected and total.lenient_macro() == expected
+}
+
+// With many labels and uneven shares, another order of adding would round differently.
+test "the order of the documents doesn't change the macro average's last digit" (seed: u64) {
+  var rng = random.new(seed)
+  var tallies = List.filled_by(100, _ => {
+    label = "{rng.below(12)}"
+    compare(
+      [span(0, 10, label)],
+      [span(0, 9 + rng.below(2), label), span(20, 30, "{rng.below(12)}")],
+    ).tally
+  })
+
+  before = total_of(tallies)
+  rng.shuffle(edit tallies)
+  after = total_of(tallies)
+  expect after.strict_macro() == before.strict_macro()
+  expect after.lenient_macro() == before.lenient_macro()
+}
+
+fn total_of(tallies: [Tally]) -> Tally {
+  var total = Tally()
+  for tally in tallies { total.add(tally) }
+  total
 }

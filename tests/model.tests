@@ -526,9 +526,19 @@ test "a copy of the reference is perfect" (seed: u64) {
 test "each lenient score is between the strict one and 1" (seed: u64) {
   for_documents(seed, (document, edit _) => {
     tally = document.report().tally
-    (strict, lenient) = (tally.strict(), tally.lenient())
-    expect 0.0 <= (strict.precision() else 0.0) <= (lenient.precision() else 0.0) <= 1.0
-    expect 0.0 <= (strict.recall() else 0.0) <= (lenient.recall() else 0.0) <= 1.0
-    expect 0.0 <= (strict.f1() else 0.0) <= (lenient.f1() else 0.0) <= 1.0
+    expect_in_order(tally.strict(), tally.lenient())
+    for row in tally.rows() { expect_in_order(row.strict(), row.lenient()) }
+    if tally.strict_macro() is some(strict) {
+      expect tally.lenient_macro() is some(lenient)
+        and 0.0 <= strict.precision <= lenient.precision <= 1.0
+        and 0.0 <= strict.recall <= lenient.recall <= 1.0
+        and 0.0 <= strict.f1 <= lenient.f1 <= 1.0
+    }
   })
+}
+
+fn expect_in_order(strict: Score, lenient: Score) {
+  expect 0.0 <= (strict.precision() else 0.0) <= (lenient.precision() else 0.0) <= 1.0
+  expect 0.0 <= (strict.recall() else 0.0) <= (lenient.recall() else 0.0) <= 1.0
+  expect 0.0 <= (strict.f1() else 0.0) <= (lenient.f1() else 0.0) <= 1.0
 }
