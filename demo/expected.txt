@@ -38,3 +38,9 @@ end        0      5     1        0.17  none
 Label   Taken for  Times
 org     place          1
 person  place          1
+
+Label          References  Predictions  Strict P  Strict R  Strict F1  Lenient P  Lenient R  Lenient F1
+org                     3            3     0.000     0.000      0.000      0.667      0.667       0.667
+person                  4            4     0.000     0.000      0.000      0.750      0.750       0.750
+place                   4            4     0.250     0.250      0.250      0.500      0.500       0.500
+macro average                              0.083     0.083      0.083      0.639      0.639       0.639

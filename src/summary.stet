@@ -2,12 +2,14 @@
 import unicode
 import ./counts { Counts, Score }
 import ./habits { Shifts }
+import ./macro_average { MacroAverage }
 import ./tally { Confusion, Tally }
 
 pub fn of(tally: Tally) -> Text {
   var tables: List<Text> = [scores_table(tally), categories_table(tally.counts), edges_table(tally)]
   confusions = tally.confusions()
   if not confusions.is_empty() { tables.push(confusions_table(confusions)) }
+  if labels_table(tally) is some(labels) { tables.push(labels) }
   tables.map(each => each.trim_end()).join("\n\n")
 }
 
@@ -22,8 +24,10 @@ fn scores_table(tally: Tally) -> Text {
   )
 }
 
-fn score_row(name: Str, score: Score) -> List<Text> {
-  [name, number(score.precision(), 3), number(score.recall(), 3), number(score.f1(), 3)]
+fn score_row(name: Str, score: Score) -> List<Text> { [name] + score_cells(score) }
+
+fn score_cells(score: Score) -> List<Text> {
+  [number(score.precision(), 3), number(score.recall(), 3), number(score.f1(), 3)]
 }
 
 fn categories_table(counts: Counts) -> Text {
@@ -71,6 +75,39 @@ fn confusions_table(confusions: [Confusion]) -> Text {
   var rows: List<List<Text>> = [["Label", "Taken for", "Times"]]
   for each in confusions { rows.push([each.reference, each.prediction, "{each.count}"]) }
   unicode.format_table(rows, [:left, :left, :right])
+}
+
+// It's none if no label has a row.
+fn labels_table(tally: Tally) -> Text? {
+  averages = average_cells(try tally.strict_macro()) + average_cells(try tally.lenient_macro())
+  var lines: List<List<Text>> = [
+    [
+      "Label", "References", "Predictions", "Strict P", "Strict R", "Strict F1", "Lenient P",
+      "Lenient R", "Lenient F1",
+    ],
+  ]
+
+  for row in tally.rows() {
+    counts: List<Text> = [row.label, "{row.references.total()}", "{row.predictions.total()}"]
+    lines.push(counts + score_cells(row.strict()) + score_cells(row.lenient()))
+  }
+
+  lines.push(["macro average", "", ""] + averages)
+  unicode.format_table(lines, [
+    :left,
+    :right,
+    :right,
+    :right,
+    :right,
+    :right,
+    :right,
+    :right,
+    :right,
+  ])
+}
+
+fn average_cells(average: MacroAverage) -> List<Text> {
+  [number(average.precision, 3), number(average.recall, 3), number(average.f1, 3)]
 }
 
 fn number(value: F64?, places: Int) -> Text { value.map(each => each.to_fixed(places)) else "n/a" }

@@ -1,6 +1,7 @@
 import random
 import stretches {
   LabelRow, MacroAverage, PredictionCounts, ReferenceCounts, Region, Score, Shifts, Tally, compare,
+  summary,
 }
 import ./helpers { span }
 
@@ -90,6 +91,7 @@ test "a label whose ranges are all ignored has no row" {
   only_ignored = compare(references[1..], predictions[1..], 0, ignore).tally
   expect only_ignored.rows().is_empty()
   expect only_ignored.strict_macro() is none and only_ignored.lenient_macro() is none
+  expect summary(only_ignored).lines().last() == "end        0      0     0         n/a  none"
 }
 
 test "a nearly ignored range gives its label a row only if it's paired" {
@@ -136,4 +138,21 @@ fn total_of(tallies: [Tally]) -> Tally {
   var total = Tally()
   for tally in tallies { total.add(tally) }
   total
+}
+
+test "the summary ends with a line for each label, and the macro average" {
+  expect summary(four_labels()).lines().last_items(7) == [
+    "",
+    "Label          References  Predictions  Strict P  Strict R  Strict F1  Lenient P  Lenient R  Lenient F1",
+    "date                    0            1     0.000       n/a      0.000      0.000        n/a       0.000",
+    "org                     1            1     0.000     0.000      0.000      0.000      0.000       0.000",
+    "person                  2            2     0.500     0.500      0.500      1.000      1.000       1.000",
+    "place                   1            0       n/a     0.000      0.000        n/a      0.000       0.000",
+    "macro average                              0.125     0.125      0.125      0.250      0.250       0.250",
+  ]
+}
+
+test "the summary has each macro figure in its own column" {
+  expect summary(two_documents(is_swapped: false)).lines().last()
+    == "macro average                              0.750     0.625      0.533      0.750      0.625       0.533"
 }

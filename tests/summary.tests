@@ -16,7 +16,9 @@ test "precision, recall and F1 are each in their own column" {
 
 test "a label can't break the table" {
   text = summary(compare([span(0, 9, "a\nb")], [span(0, 9, "c")]).tally)
-  expect text.lines().last() == "a\u{FFFD}b    c              1"
+  expect text.lines()[20] == "a\u{FFFD}b    c              1"
+  expect text.lines()[23].starts_with("a\u{FFFD}b                     1            0")
+  expect text.lines().size == 26
 }
 
 // The start's mean shift as it's printed, when one of `count` predictions starts 1 early.
