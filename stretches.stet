@@ -7,6 +7,7 @@ import ./src/counts
 import ./src/habits
 import ./src/ignored { Ignored, is_all_ignored, is_nearly_ignored }
 import ./src/label_rows
+import ./src/layers as layering
 import ./src/macro_average
 import ./src/marks { Mark, Side }
 import ./src/outcomes
@@ -19,6 +20,7 @@ import ./src/summary as tables
 import ./src/tally
 
 pub type Region = ignored.Region
+pub type Layers = layering.Layers
 pub type Fit = pairing.Fit
 pub type ReferenceOutcome = outcomes.ReferenceOutcome
 pub type PredictionOutcome = outcomes.PredictionOutcome
@@ -64,12 +66,14 @@ pub data Report {
 
 // Compares one document's predictions with its references. The ranges may be in any order, and may
 // overlap. An edge counts as right if it's no more than `tolerance` from the reference's. The parts
-// of ranges that are inside the regions in `ignore` aren't scored.
+// of ranges that are inside the regions in `ignore` aren't scored. Each of the `layers` is judged
+// as if it were alone.
 pub fn compare(
   references: [Span],
   predictions: [Span],
   tolerance: Int = 0,
   ignore: [Region] = [],
+  layers: Layers = :one,
 ) -> Report fails InvalidInput {
   claim fails
     == (tolerance < 0
@@ -119,8 +123,13 @@ pub fn compare(
   if ignore.find_where(is_backward) is some(index) { fail :bad_region(index) }
 
   regions = Ignored(ignore)
-  expected = Side(marks_of(references, regions, tolerance), i => edges(references[i]))
-  found = Side(marks_of(predictions, regions, tolerance), j => edges(predictions[j]))
+  numbers = layering.numbers(layers, references, predictions)
+  expected =
+    Side(marks_of(references, numbers.of_references, regions, tolerance), i => edges(references[i]))
+  found = Side(
+    marks_of(predictions, numbers.of_predictions, regions, tolerance),
+    j => edges(predictions[j]),
+  )
   pairs = pairing.pair(expected, found, tolerance)
   of_references = outcomes.of_references(expected, found, pairs, tolerance)
   of_predictions = outcomes.of_predictions(expected, found, pairs, tolerance)
@@ -151,7 +160,7 @@ fn has_no_length(span: Span) -> Bool { span.end <= span.start }
 
 fn is_backward(region: Region) -> Bool { region.end < region.start }
 
-fn marks_of(spans: [Span], regions: Ignored, tolerance: Int) -> List<Mark> {
+fn marks_of(spans: [Span], layers: [Size], regions: Ignored, tolerance: Int) -> List<Mark> {
   proved require tolerance >= 0 and every span in spans { span.start < span.end }
   claim are_marks_of(result, spans, regions.regions)
   claim every i, span in spans {
@@ -164,10 +173,14 @@ fn marks_of(spans: [Span], regions: Ignored, tolerance: Int) -> List<Mark> {
     }
   }
 
-  spans.map(span => Mark {
-    start: regions.closed_up(span.start),
-    end: regions.closed_up(span.end),
-    label: span.label,
-    is_excusable: regions.nearly_covers(span.start, span.end, tolerance),
+  List.filled_by(spans.size, index => {
+    span = spans[index]
+    Mark {
+      start: regions.closed_up(span.start),
+      end: regions.closed_up(span.end),
+      label: span.label,
+      layer: layers[index],
+      is_excusable: regions.nearly_covers(span.start, span.end, tolerance),
+    }
   })
 }

@@ -3,19 +3,29 @@
 // Covers start..end. Any Int is a position, so lengths and distances are i128s.
 // A range that's wholly ignored has no length here. `is_excusable` says that one is ignored if it
 // finds no partner.
-pub data Mark { start: Int, end: Int, label: Str, is_excusable: Bool = false }
+pub data Mark { start: Int, end: Int, label: Str, layer: Size = 0, is_excusable: Bool = false }
+
+// A layer, and a position in it. Points are ordered as if the layers were laid end to end, so a
+// sweep is done with one layer before it meets the next.
+pub type Point = (Size, Int)
+
+pub fn Mark.from(self) -> Point { (@layer, @start) }
+
+pub fn Mark.to(self) -> Point { (@layer, @end) }
 
 pub fn Mark.length(self) -> i128 { i128(@end) - @start }
 
-// How many units two marks have in common.
+// How many units two marks have in common. Marks in different layers have none.
 pub fn overlap(a: Mark, b: Mark) -> i128 {
   spec first = max(a.start, b.start)
 
   claim result >= 0
   claim every unit: Int {
-    (a.start <= unit < a.end and b.start <= unit < b.end) == (first <= unit < first + result)
+    (a.layer == b.layer and a.start <= unit < a.end and b.start <= unit < b.end)
+      == (first <= unit < first + result)
   }
 
+  if a.layer != b.layer { return 0 }
   max(i128(min(a.end, b.end)) - max(a.start, b.start), 0)
 }
 
@@ -25,14 +35,14 @@ pub fn shifts(reference: Mark, prediction: Mark) -> (i128, i128) {
 }
 
 // The references or the predictions. `marks` is in the caller's order, and `order` has their
-// indexes by position. Whatever can meet a tie goes through `order`, so that no result depends on
-// how the caller listed the ranges. It leaves out the marks with no length, which overlap nothing
-// and would only slow a sweep.
+// indexes by layer and position. Whatever can meet a tie goes through `order`, so that no result
+// depends on how the caller listed the ranges. It leaves out the marks with no length, which
+// overlap nothing and would only slow a sweep.
 pub type Side { pub readonly marks: List<Mark>, pub readonly order: List<Size> }
   claim every index in @order { index < @marks.size }
   claim every index in 0..@marks.size { @order.has(index) == (@marks[index].length() > 0) }
   claim every j in 0..@order.size {
-    every i in 0..j { @marks[@order[i]].start <= @marks[@order[j]].start }
+    every i in 0..j { @marks[@order[i]].from() <= @marks[@order[j]].from() }
   }
 
 // `uncut_edges` gives a mark's edges as the caller had them, by its index. They tell apart two
@@ -46,7 +56,7 @@ pub fn Side.new(take marks: List<Mark>, uncut_edges: fn(Size) -> (Int, Int)) -> 
   // The key has all of a range, so only exact repeats are left in the caller's order.
   order.sort_by(index => {
     mark = marks[index]
-    (mark.start, mark.end, mark.label, uncut_edges(index))
+    (mark.layer, mark.start, mark.end, mark.label, uncut_edges(index))
   })
 
   Side { marks, order }
@@ -64,46 +74,46 @@ pub fn Side.neighbors(self, other: Side) -> List<List<Size>> {
   var open = List<Size>(), next = 0
   for at, index in @order {
     // `open` has the marks of other.order[..next] that haven't ended yet.
-    invariant at == @order.size or other.has_open(open, next, @marks[@order[at]].start)
+    invariant at == @order.size or other.has_open(open, next, @marks[@order[at]].from())
     invariant every k in 0..at {
       lists_all(neighbors[@order[k]], @marks[@order[k]], other.marks)
     }
 
     mark = @marks[index]
-    next = other.advance(edit open, next, mark.start)
+    next = other.advance(edit open, next, mark.from())
     neighbors[index] = other.overlapping(mark, open, next)
   }
 
   neighbors
 }
 
-// Moves a sweep on to a position, and returns how many marks have started by then.
-fn Side.advance(self, edit open: List<Size>, started: Size, position: Int) -> Size {
-  proved require started <= @order.size and @has_open(open, started, position)
-  proved require @have_started(open, position)
-  claim result <= @order.size and @has_open(open, result, position)
-  claim @have_started(open, position) and every index in open { @marks[index].end > position }
-  claim result == @order.size or @marks[@order[result]].start > position
+// Moves a sweep on to a point, and returns how many marks have started by then.
+fn Side.advance(self, edit open: List<Size>, started: Size, point: Point) -> Size {
+  proved require started <= @order.size and @has_open(open, started, point)
+  proved require @have_started(open, point)
+  claim result <= @order.size and @has_open(open, result, point)
+  claim @have_started(open, point) and every index in open { @marks[index].to() > point }
+  claim result == @order.size or @marks[@order[result]].from() > point
 
   var next = started
-  while next < @order.size and @marks[@order[next]].start <= position {
+  while next < @order.size and @marks[@order[next]].from() <= point {
     open.push(@order[next])
     next += 1
   }
 
-  open.retain(index => @marks[index].end > position)
+  open.retain(index => @marks[index].to() > point)
   next
 }
 
 // The marks that are open where `mark` starts, and then those that start inside it.
 fn Side.overlapping(self, mark: Mark, open: [Size], started: Size) -> List<Size> {
-  proved require started <= @order.size and @has_open(open, started, mark.start)
-  proved require started == @order.size or @marks[@order[started]].start > mark.start
+  proved require started <= @order.size and @has_open(open, started, mark.from())
+  proved require started == @order.size or @marks[@order[started]].from() > mark.from()
   proved require lists_only(open, mark, @marks)
   claim lists_all(result, mark, @marks) and lists_only(result, mark, @marks)
 
   var found = copy open, next = started
-  while next < @order.size and @marks[@order[next]].start < mark.end {
+  while next < @order.size and @marks[@order[next]].from() < mark.to() {
     found.push(@order[next])
     next += 1
   }
@@ -111,16 +121,16 @@ fn Side.overlapping(self, mark: Mark, open: [Size], started: Size) -> List<Size>
   found
 }
 
-// Whether `open` includes each of the first `count` marks that goes on past a position.
-spec fn Side.has_open(self, open: [Size], count: Int, position: Int) -> Bool {
+// Whether `open` includes each of the first `count` marks that goes on past a point.
+spec fn Side.has_open(self, open: [Size], count: Int, point: Point) -> Bool {
   every k, index in @order {
-    if k < count and @marks[index].end > position { open.has(index) }
+    if k < count and @marks[index].to() > point { open.has(index) }
   }
 }
 
-// Whether each of these marks starts at or before a position.
-spec fn Side.have_started(self, indexes: [Size], position: Int) -> Bool {
-  every index in indexes { index < @marks.size and @marks[index].start <= position }
+// Whether each of these marks starts at or before a point.
+spec fn Side.have_started(self, indexes: [Size], point: Point) -> Bool {
+  every index in indexes { index < @marks.size and @marks[index].from() <= point }
 }
 
 // Whether each of `indexes` is one of the others that overlaps a mark.

@@ -163,7 +163,10 @@ pub spec fn amounts_beyond(
   claim every j, other in others { 0 <= result[j] <= overlap(leftover, other) }
 
   range_list(0, others.size).map(j => {
-    if 0 <= j < others.size and partners.get(j) is some(some(k)) and k < own.size {
+    if 0 <= j < others.size
+        and partners.get(j) is some(some(k))
+        and k < own.size
+        and others[j].layer == leftover.layer {
       start = max(leftover.start, others[j].start)
       end = min(leftover.end, others[j].end)
       max(end - start, 0) - max(min(end, own[k].end) - max(start, own[k].start), 0)

@@ -1,7 +1,7 @@
 // Pairs references with predictions, one to one, for the greatest total overlap.
 import random
 import ./assignment
-import ./marks { Mark, Side, overlap, shifts }
+import ./marks { Mark, Point, Side, overlap, shifts }
 import ./optimal { Pairing, Prices, is_best, points_back }
 import ./weight { Weight }
 
@@ -62,20 +62,23 @@ fn weigh(reference: Mark, prediction: Mark, tolerance: Int) -> Weight {
 }
 
 // The order in which the solver takes the references. Each cluster of overlapping marks is ordered
-// by itself, so that how a tie falls doesn't depend on the rest of the document.
+// by itself, so that how a tie falls doesn't depend on the rest of the document, or on other
+// layers.
 fn placing_order(references: Side, predictions: Side, options: [List<Size>]) -> List<Size> {
-  var order = List<Size>(), cluster = List<Size>(), cluster_end = Int.min_value()
+  var order = List<Size>(), cluster = List<Size>(), cluster_end: Point = (0, Int.min_value())
   for index in references.order {
     if options[index].is_empty() { continue }
     mark = references.marks[index]
-    if mark.start >= cluster_end {
+    if mark.from() >= cluster_end {
       add_shuffled(cluster, edit order)
       cluster.clear()
     }
 
     cluster.push(index)
-    cluster_end = max(cluster_end, mark.end)
-    for other in options[index] { cluster_end = max(cluster_end, predictions.marks[other].end) }
+    cluster_end = max(cluster_end, mark.to())
+    for other in options[index] {
+      cluster_end = max(cluster_end, predictions.marks[other].to())
+    }
   }
 
   add_shuffled(cluster, edit order)

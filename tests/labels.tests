@@ -1,7 +1,7 @@
 import random
 import stretches {
-  LabelRow, MacroAverage, PredictionCounts, ReferenceCounts, Region, Score, Shifts, Tally, compare,
-  summary,
+  LabelRow, Layers, MacroAverage, PredictionCounts, ReferenceCounts, Region, Score, Shifts, Tally,
+  compare, summary,
 }
 import ./helpers { span }
 
@@ -84,11 +84,12 @@ test "a label whose ranges are all ignored has no row" {
   references = [span(0, 10), span(50, 60, "b")]
   predictions = [span(0, 10), span(52, 58, "c")]
   ignore = [Region { start: 50, end: 60 }]
-  tally = compare(references, predictions, 0, ignore).tally
+  layers = each(Layers.one, Layers.per_label)
+  tally = compare(references, predictions, 0, ignore, layers).tally
   expect tally.rows().map(row => row.label) == ["a"]
   expect tally.strict_macro() == all_three(1.0) and tally.lenient_macro() == all_three(1.0)
 
-  only_ignored = compare(references[1..], predictions[1..], 0, ignore).tally
+  only_ignored = compare(references[1..], predictions[1..], 0, ignore, layers).tally
   expect only_ignored.rows().is_empty()
   expect only_ignored.strict_macro() is none and only_ignored.lenient_macro() is none
   expect summary(only_ignored).lines().last() == "end        0      0     0         n/a  none"

@@ -2,18 +2,19 @@
 // every pairing. It calls nothing of the package's.
 import random
 import stretches {
-  Fit, LabelRow, PredictionCounts, ReferenceCounts, Region, Report, Score, Shifts, Span, compare,
-  summary,
+  Fit, LabelRow, Layers, PredictionCounts, ReferenceCounts, Region, Report, Score, Shifts, Span,
+  compare, summary,
 }
 
 const page_size = 24
-const labels: List<Text> = ["a", "b"]
+const labels: List<Text> = ["a", "b", "c", "d"]
 
 data Document {
   references: List<Span>,
   predictions: List<Span>,
   tolerance: Int,
   ignore: List<Region>,
+  layers: Layers = :one,
 }
 
 // Small and crowded, so that nesting, repeats and ties are common.
@@ -50,11 +51,37 @@ fn for_documents(seed: u64, check: fn(Document, edit random.Rng)) {
   for _ in 0..20 {
     document = random_document(edit rng)
     check(document, edit rng)
+    check(in_layers(document, edit rng), edit rng)
   }
 }
 
+// The same ranges, with more labels and in several layers.
+fn in_layers(document: Document, edit rng: random.Rng) -> Document {
+  Document {
+    ..document,
+    references: relabeled(document.references, edit rng),
+    predictions: relabeled(document.predictions, edit rng),
+    layers: :per_label,
+  }
+}
+
+fn relabeled(spans: [Span], edit rng: random.Rng) -> List<Span> {
+  spans.map(span => if rng.below(2) == 0 {
+    span
+  } else {
+    Span { ..span, label: labels[rng.below(labels.size)] }
+  })
+}
+
 fn Document.report(self) -> Report {
-  compare(@references, @predictions, @tolerance, @ignore) catch e { panic("{e}") }
+  compare(@references, @predictions, @tolerance, @ignore, @layers) catch e { panic("{e}") }
+}
+
+fn Document.layer(self, label: Str) -> Text {
+  match @layers {
+    :one => "all"
+    :per_label => label
+  }
 }
 
 fn Document.is_ignored(self, unit: Int) -> Bool {
@@ -68,6 +95,7 @@ fn Document.units(self, start: Int, end: Int) -> List<Int> {
 }
 
 fn Document.common(self, a: Span, b: Span) -> List<Int> {
+  if @layer(a.label) != @layer(b.label) { return [] }
   @units(a.start, a.end).filter(unit => b.start <= unit < b.end)
 }
 
@@ -230,7 +258,7 @@ test "the edges and confusions are those of the pairs" (seed: u64) {
     starts = clean.map(pair => document.shift(pair.reference.start, pair.prediction.start))
     ends = clean.map(pair => document.shift(pair.reference.end, pair.prediction.end))
     expect report.tally.starts == shifts_of(starts) and report.tally.ends == shifts_of(ends)
-    for (from, to) in [("a", "b"), ("b", "a")] {
+    for (from, to) in labels.flat_map(a => labels.filter(b => b != a).map(b => (a, b))) {
       rows = report.tally.confusions().filter(row => row.reference == from and row.prediction == to)
       expect rows.sum(row => row.count)
         == pairs.count(pair => pair.reference.label == from and pair.prediction.label == to)
@@ -349,6 +377,7 @@ test "nor does it in a document with long chains of ties" (seed: u64) {
   var rng = random.new(seed)
   document = long_document(edit rng)
   expect_same_when_shuffled(document, edit rng)
+  expect_same_when_shuffled(in_layers(document, edit rng), edit rng)
 }
 
 // Random documents seldom have two ranges that differ only in what's ignored.
@@ -372,11 +401,52 @@ test "two rivals fare the same in either order, wherever they meet an ignored re
   }
 }
 
+fn expect_same_when_alone(document: Document) {
+  report = document.report()
+  for layer in Set.of(labels.map(label => document.layer(label))) {
+    these = indexes_where(document.references, span => document.layer(span.label) == layer)
+    those = indexes_where(document.predictions, span => document.layer(span.label) == layer)
+    alone = Document {
+      ..document,
+      references: these.map(i => document.references[i]),
+      predictions: those.map(j => document.predictions[j]),
+      layers: :one,
+    }.report()
+
+    for i, outcome in alone.references {
+      expect report.references[these[i]] == match outcome {
+        :paired(j, fit) => :paired(those[j], fit)
+        :merged(j) => :merged(those[j])
+        :missed | :ignored => outcome
+      }
+    }
+
+    for j, outcome in alone.predictions {
+      expect report.predictions[those[j]] == match outcome {
+        :paired(i, fit) => :paired(these[i], fit)
+        :split(i) => :split(these[i])
+        :invented | :ignored => outcome
+      }
+    }
+  }
+}
+
+test "each layer gets the outcomes that it would get alone" (seed: u64) {
+  for_documents(seed, (document, edit _) => expect_same_when_alone(document))
+}
+
+test "it does so too with long chains of ties" (seed: u64) {
+  var rng = random.new(seed)
+  document = long_document(edit rng)
+  expect_same_when_alone(in_layers(document, edit rng))
+}
+
 fn Document.moved(self, distance: Int) -> Document {
   Document {
     references: moved(@references, distance),
     predictions: moved(@predictions, distance),
     tolerance: @tolerance,
+    layers: @layers,
     ignore: @ignore.map(each => Region { start: each.start + distance, end: each.end + distance }),
   }
 }
@@ -400,6 +470,7 @@ test "a document that's stretched over all of the Ints has the same outcomes" (s
       references: scaled(centered.references, factor),
       predictions: scaled(centered.predictions, factor),
       tolerance: centered.tolerance * factor,
+      layers: centered.layers,
       ignore: centered.ignore.map(each => Region {
         start: each.start * factor,
         end: each.end * factor,
@@ -440,6 +511,7 @@ test "how long the ignored regions are makes no difference" (seed: u64) {
       references: document.references.map(span => document.padded_span(span)),
       predictions: document.predictions.map(span => document.padded_span(span)),
       tolerance: document.tolerance,
+      layers: document.layers,
       ignore: document.ignore.map(each => Region {
         start: document.padded(each.start),
         end: document.padded(each.end),
@@ -462,12 +534,18 @@ fn Document.padded_span(self, span: Span) -> Span {
 
 test "two documents add up to what they give when they're joined" (seed: u64) {
   for_documents(seed, (document, edit rng) => {
-    other = Document { ..random_document(edit rng), tolerance: document.tolerance }
+    other = Document {
+      ..random_document(edit rng),
+      tolerance: document.tolerance,
+      layers: document.layers,
+    }
+
     earlier = other.moved(-100)
     joined = Document {
       references: document.references + earlier.references,
       predictions: document.predictions + earlier.predictions,
       tolerance: document.tolerance,
+      layers: document.layers,
       ignore: document.ignore + earlier.ignore,
     }
 
