@@ -19,6 +19,8 @@ import ./src/rules
 import ./src/summary as tables
 import ./src/tally
 
+pub type Groups = layering.Groups
+
 pub type Region = ignored.Region
 pub type Layers = layering.Layers
 pub type Fit = pairing.Fit
@@ -45,6 +47,7 @@ pub type InvalidInput =
   | bad_reference(Size)
   | bad_prediction(Size)
   | bad_region(Size)
+  | label_in_two_groups(Text)
 
 pub InvalidInput is Shown {
   fn text(self) -> Text {
@@ -53,6 +56,7 @@ pub InvalidInput is Shown {
       :bad_reference(index) => "the reference at index {index} doesn't end after it starts"
       :bad_prediction(index) => "the prediction at index {index} doesn't end after it starts"
       :bad_region(index) => "the ignored region at index {index} ends before it starts"
+      :label_in_two_groups(label) => "the label \"{label}\" is in two groups"
     }
   }
 }
@@ -121,6 +125,7 @@ pub fn compare(
   if references.find_where(has_no_length) is some(index) { fail :bad_reference(index) }
   if predictions.find_where(has_no_length) is some(index) { fail :bad_prediction(index) }
   if ignore.find_where(is_backward) is some(index) { fail :bad_region(index) }
+  if layering.repeated_label(layers) is some(label) { fail :label_in_two_groups(label) }
 
   regions = Ignored(ignore)
   numbers = layering.numbers(layers, references, predictions)

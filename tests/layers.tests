@@ -1,4 +1,6 @@
-import stretches { Layers, ReferenceCounts, Report, Shifts, compare }
+import stretches {
+  Confusion, InvalidInput, Layers, ReferenceCounts, Region, Report, Shifts, compare,
+}
 import ./helpers { span }
 
 test "two people who talk at once are both found, with a layer for each" {
@@ -34,4 +36,36 @@ test "a prediction isn't split from a reference in another layer" {
   pieces = [span(0, 10), span(12, 20, "b")]
   expect compare([span(0, 20)], pieces).predictions[1] == :split(0)
   expect compare([span(0, 20)], pieces, layers: :per_label).predictions[1] == :invented
+}
+
+test "a group is one layer, and the unlisted labels are another" {
+  report = compare(
+    [span(0, 100, "ann"), span(0, 100, "music"), span(200, 300, "dog")],
+    [span(0, 90, "bob"), span(0, 100, "noise"), span(200, 300, "ann")],
+    layers: Layers.of_groups([["ann", "bob"]]),
+  )
+
+  expect report.references
+    == [:paired(0, :wrong_label_and_edges), :paired(1, :wrong_label), :missed]
+  expect report.predictions[2] == :invented
+  expect report.tally.confusions() == [
+    Confusion { reference: "ann", prediction: "bob", count: 1 },
+    Confusion { reference: "music", prediction: "noise", count: 1 },
+  ]
+}
+
+test "a label in two groups is refused, after the other checks" {
+  layers = Layers.of_groups([["a", "b"], ["c"], ["b", "a"]])
+  expect compare([], [], 0, [], layers) fails :label_in_two_groups("b")
+  expect compare([], [], -1, [], layers) fails :negative_tolerance
+  expect compare([], [], 0, [Region { start: 5, end: 4 }], layers) fails :bad_region(0)
+  expect "{InvalidInput.label_in_two_groups("b")}" == `the label "b" is in two groups`
+}
+
+test "an empty group, a repeat within a group and an unused label are allowed" {
+  expect one_over_two(Layers.of_groups([["a", "a"], [], ["z"]])) == one_over_two(:per_label)
+}
+
+test "with no groups there's one layer" {
+  expect one_over_two(Layers.of_groups([])) == one_over_two(:one)
 }

@@ -14,8 +14,10 @@ data Document {
   predictions: List<Span>,
   tolerance: Int,
   ignore: List<Region>,
-  layers: Layers = :one,
+  layers: Layering = :one,
 }
+
+type Layering = one | per_label | groups(List<List<Text>>)
 
 // Small and crowded, so that nesting, repeats and ties are common.
 fn random_document(edit rng: random.Rng) -> Document {
@@ -61,8 +63,15 @@ fn in_layers(document: Document, edit rng: random.Rng) -> Document {
     ..document,
     references: relabeled(document.references, edit rng),
     predictions: relabeled(document.predictions, edit rng),
-    layers: :per_label,
+    layers: if rng.below(3) == 0 { :per_label } else { :groups(random_groups(edit rng)) },
   }
+}
+
+// Either group may be empty, and some labels may be in neither.
+fn random_groups(edit rng: random.Rng) -> List<List<Text>> {
+  var groups = List.filled(3, List<Text>())
+  for label in labels { groups[rng.below(3)].push(label) }
+  groups[..2]
 }
 
 fn relabeled(spans: [Span], edit rng: random.Rng) -> List<Span> {
@@ -74,13 +83,21 @@ fn relabeled(spans: [Span], edit rng: random.Rng) -> List<Span> {
 }
 
 fn Document.report(self) -> Report {
-  compare(@references, @predictions, @tolerance, @ignore, @layers) catch e { panic("{e}") }
+  layers: Layers = match @layers {
+    :one => :one
+    :per_label => :per_label
+    :groups(groups) => Layers.of_groups(groups)
+  }
+
+  compare(@references, @predictions, @tolerance, @ignore, layers) catch e { panic("{e}") }
 }
 
 fn Document.layer(self, label: Str) -> Text {
   match @layers {
     :one => "all"
     :per_label => label
+    :groups(groups) =>
+      groups.first_where(group => group.has(label)).map(group => "{group}") else "unlisted"
   }
 }
 
