@@ -1,7 +1,7 @@
 // Compares large documents of the shapes that are hard to pair, and prints how long each took. An
 // argument multiplies their sizes.
 import random
-import stretches { Region, Span }
+import stretches { Layers, Region, Span, Tally }
 
 data WrongAnswer { shape: Text }
 data TooSlow { shape: Text }
@@ -60,6 +60,57 @@ fn main() {
     spans(pile, i => (-2 * i - 1, i + 2)),
     hits: pile,
   )
+
+  run_many_labels()
+}
+
+// This is always at full size, since work that grows as labels times documents only shows there.
+fn run_many_labels() {
+  n = 1_000_000
+  label_count = n / 10
+  in_turn = List.filled_by(n, i => Span {
+    start: 20 * i,
+    end: 20 * i + 10,
+    label: speaker(i % label_count),
+  })
+
+  at_once = List.filled_by(n, i => {
+    start = 20 * (i / label_count)
+    Span { start, end: start + 10, label: speaker(i % label_count) }
+  })
+
+  couples = Layers.of_groups(List<List<Text>>.filled_by(label_count / 2, i => [
+    speaker(2 * i),
+    speaker(2 * i + 1),
+  ]))
+  for document_size in [n, 10] {
+    run_labeled("speakers in turn", in_turn, :one, document_size)
+    run_labeled("speakers at once, a layer each", at_once, :per_label, document_size)
+    run_labeled("speakers at once, in couples", at_once, couples, document_size)
+  }
+}
+
+fn speaker(number: Int) -> Text { "speaker {number}" }
+
+// Compares the ranges with themselves, a document at a time, and writes the total's summary.
+fn run_labeled(name: Str, ranges: [Span], layers: Layers, document_size: Size) {
+  shape = "{name}, {document_size} to a document"
+  started = Clock.monotonic()
+  var total = Tally()
+  for document in ranges.chunks(document_size) {
+    total.add(stretches.compare(document, document, layers: layers).tally)
+  }
+
+  lines = stretches.summary(total).lines().count(line => line.starts_with("speaker"))
+  report_time(shape, total.strict().hits, Clock.monotonic() - started)
+  if total.strict().hits != ranges.size or lines != ranges.size / 10 { fail WrongAnswer { shape } }
+}
+
+fn report_time(shape: Str, hits: Int, elapsed: Duration) {
+  Console.print("{shape}: {hits} hits in {elapsed}")
+
+  // At the usual size, each shape takes a second or two at most.
+  if Env.args().is_empty() and elapsed > 20s { fail TooSlow { shape } }
 }
 
 fn spans(count: Size, edges: fn(Int) -> (Int, Int)) -> List<Span> {
@@ -96,11 +147,7 @@ fn run(
 ) {
   started = Clock.monotonic()
   score = stretches.compare(references, predictions, 1, ignore).tally.lenient()
-  elapsed = Clock.monotonic() - started
-  Console.print("{shape}: {score.hits} hits in {elapsed}")
-
-  // At the usual size, each shape takes under a second.
-  if Env.args().is_empty() and elapsed > 20s { fail TooSlow { shape } }
+  report_time(shape, score.hits, Clock.monotonic() - started)
 
   is_complete = score.references == references.size - ignored.0
     and score.predictions == predictions.size - ignored.1
