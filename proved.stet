@@ -1,5 +1,5 @@
 // Laws about several calls. This file is only here for its proofs, and users can't import it.
-import ./stretches { Counts, Score, Shifts, Span, Region, Tally, compare }
+import ./stretches { Counts, Layers, Score, Shifts, Span, Region, Tally, compare }
 
 // Both scores divide by the same numbers, so more hits is a higher score, even after rounding.
 pub proof fn lenient_is_never_below_strict(tally: Tally) {
@@ -48,10 +48,11 @@ pub fn no_range_earns_credit_twice(
   predictions: [Span],
   tolerance: Int,
   ignore: [Region],
+  layers: Layers,
 ) -> Bool {
   claim if succeeds { result }
 
-  tally = compare(references, predictions, tolerance, ignore).tally
+  tally = compare(references, predictions, tolerance, ignore, layers).tally
   score = tally.lenient()
   score.references == references.size - tally.counts.ignored_references
     and score.predictions == predictions.size - tally.counts.ignored_predictions
@@ -64,8 +65,9 @@ pub proof fn scores_follow_from_outcomes(
   predictions: [Span],
   tolerance: Int,
   ignore: [Region],
+  layers: Layers,
 ) {
-  claim if compare(references, predictions, tolerance, ignore) returns report {
+  claim if compare(references, predictions, tolerance, ignore, layers) returns report {
     report.tally.strict().hits == report.references.count(each => each is :paired(_, :correct))
       and report.tally.lenient().hits
         == report.tally.strict().hits

@@ -83,7 +83,10 @@ pub fn compare(
     == (tolerance < 0
       or references.any(span => span.start >= span.end)
       or predictions.any(span => span.start >= span.end)
-      or ignore.any(region => region.start > region.end))
+      or ignore.any(region => region.start > region.end)
+      or not layering.are_disjoint(layers.groups()))
+
+  claim if fails :label_in_two_groups(label) { layering.is_first_repeat(label, layers.groups()) }
 
   // Every range has one outcome, and is counted once.
   claim if succeeds {
@@ -102,7 +105,7 @@ pub fn compare(
   claim if succeeds { outcomes.agree(result.references, result.predictions) }
 
   // These are spelled out in src/rules.stet.
-  spec input = rules.Input { references, predictions, tolerance, ignore }
+  spec input = rules.Input { references, predictions, tolerance, ignore, layers }
   claim if succeeds {
     input.has_greatest_overlap(result) and input.has_fair_pairs(result)
   }
@@ -140,17 +143,17 @@ pub fn compare(
   of_predictions = outcomes.of_predictions(expected, found, pairs, tolerance)
   summed = tally.of_document(expected.marks, found.marks, of_references, of_predictions)
 
-  proof pairs_measure_the_same(expected.marks, found.marks, references, predictions, ignore)
+  proof pairs_measure_the_same(expected.marks, found.marks, references, predictions, ignore, layers)
   prove rules.partners_of_references(of_references) == pairs.of_references
   prove rules.partners_of_predictions(of_predictions) == pairs.of_predictions
   proof leftovers_measure_the_same(
-    expected.marks, found.marks, references, predictions, ignore, pairs.of_predictions,
+    expected.marks, found.marks, references, predictions, ignore, layers, pairs.of_predictions,
   )
   proof leftovers_measure_the_same(
-    found.marks, expected.marks, predictions, references, ignore, pairs.of_references,
+    found.marks, expected.marks, predictions, references, ignore, layers, pairs.of_references,
   )
   proof best_pairing_shares_most(
-    expected.marks, found.marks, references, predictions, ignore, pairs.of_references,
+    expected.marks, found.marks, references, predictions, ignore, layers, pairs.of_references,
   )
 
   Report { references: of_references, predictions: of_predictions, tally: summed }
@@ -167,7 +170,9 @@ fn is_backward(region: Region) -> Bool { region.end < region.start }
 
 fn marks_of(spans: [Span], layers: [Size], regions: Ignored, tolerance: Int) -> List<Mark> {
   proved require tolerance >= 0 and every span in spans { span.start < span.end }
+  proved require layers.size == spans.size
   claim are_marks_of(result, spans, regions.regions)
+  claim every i, layer in layers { result[i].layer == layer }
   claim every i, span in spans {
     result[i].is_excusable == is_nearly_ignored(regions.regions, span.start, span.end, tolerance)
   }

@@ -140,7 +140,7 @@ fn absorber(
     partner =
       own[partners[index] else panic("a leftover would have been paired with a free neighbor")]
     common = Mark {
-      ..leftover,
+      ..partner,
       start: max(leftover.start, neighbor.start),
       end: min(leftover.end, neighbor.end),
     }

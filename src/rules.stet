@@ -2,6 +2,7 @@
 // found by counting units, so that these rules share nothing with the code that they judge.
 import ../stretches { Report, Span }
 import ./ignored { Region, is_all_ignored, is_nearly_ignored, kept_units, position_once_cut }
+import ./layers { Layers }
 import ./optimal { is_one_to_one }
 import ./outcomes { PredictionOutcome, ReferenceOutcome }
 import ./pairing { Fit }
@@ -11,14 +12,21 @@ pub spec data Input {
   predictions: List<Span>,
   tolerance: Int,
   ignore: List<Region>,
+  layers: Layers,
 }
 
-// No other pairing has more overlap outside the ignored regions.
+// No other pairing has more overlap within the layers and outside the ignored regions.
 pub spec fn Input.has_greatest_overlap(self, report: Report) -> Bool {
-  shares_most(@references, @predictions, @ignore, partners_of_references(report.references))
+  shares_most(
+    @references,
+    @predictions,
+    @ignore,
+    @layers,
+    partners_of_references(report.references),
+  )
 }
 
-// Each pair overlaps, and its fit follows from its labels and edges.
+// Each pair overlaps within a layer, and its fit follows from its labels and edges.
 pub spec fn Input.has_fair_pairs(self, report: Report) -> Bool {
   every i, span in @references {
     if report.references.get(i) is some(:paired(j, fit)) {
@@ -61,7 +69,7 @@ pub spec fn Input.has_right_merges(self, report: Report) -> Bool {
     if report.references.get(i) is some(outcome) and outcome is :merged(_) | :missed {
       is_absorber(
         merged_into(outcome),
-        units_beyond(span, @predictions, partners, @references, @ignore),
+        units_beyond(span, @predictions, partners, @references, @ignore, @layers),
         kept_units(@ignore, span.start, span.end),
         @tolerance,
       )
@@ -76,7 +84,7 @@ pub spec fn Input.has_right_splits(self, report: Report) -> Bool {
     if report.predictions.get(j) is some(outcome) and outcome is :split(_) | :invented {
       is_absorber(
         split_from(outcome),
-        units_beyond(span, @references, partners, @predictions, @ignore),
+        units_beyond(span, @references, partners, @predictions, @ignore, @layers),
         kept_units(@ignore, span.start, span.end),
         @tolerance,
       )
@@ -123,8 +131,9 @@ spec fn Input.ends_once_cut(self, spans: [Span]) -> List<Int> {
   spans.map(span => position_once_cut(@ignore, span.end))
 }
 
-// How many units are in both ranges, and aren't ignored.
-pub spec fn shared_units(a: Span, b: Span, ignore: [Region]) -> Int {
+// How many units are in both ranges, and aren't ignored. Ranges in different layers share none.
+pub spec fn shared_units(a: Span, b: Span, ignore: [Region], layers: Layers) -> Int {
+  if not layers.join(a.label, b.label) { return 0 }
   kept_units(ignore, max(a.start, b.start), min(a.end, b.end))
 }
 
@@ -139,7 +148,7 @@ spec fn Input.is_fair_pair(self, reference: Span, prediction: Span, fit: Fit) ->
   has_right_edges = -@tolerance <= shift(reference.start, prediction.start, @ignore) <= @tolerance
     and -@tolerance <= shift(reference.end, prediction.end, @ignore) <= @tolerance
 
-  shared_units(reference, prediction, @ignore) > 0
+  shared_units(reference, prediction, @ignore, @layers) > 0
     and (fit is :correct | :loose_edges) == has_right_label
     and (fit is :correct | :wrong_label) == has_right_edges
 }
@@ -156,13 +165,14 @@ pub spec fn total_shared(
   references: [Span],
   predictions: [Span],
   ignore: [Region],
+  layers: Layers,
   partners: [Size?],
 ) -> Int {
   if partners.is_empty() { return 0 }
   i = partners.size - 1
-  earlier = total_shared(references, predictions, ignore, partners[..i])
+  earlier = total_shared(references, predictions, ignore, layers, partners[..i])
   if partners[i] is some(j) and i < references.size and j < predictions.size {
-    earlier + shared_units(references[i], predictions[j], ignore)
+    earlier + shared_units(references[i], predictions[j], ignore, layers)
   } else {
     earlier
   }
@@ -173,12 +183,13 @@ pub spec fn shares_most(
   references: [Span],
   predictions: [Span],
   ignore: [Region],
+  layers: Layers,
   partners: [Size?],
 ) -> Bool {
   every other: List<Size?> {
     if is_one_to_one(other, references.size, predictions.size) {
-      total_shared(references, predictions, ignore, other)
-        <= total_shared(references, predictions, ignore, partners)
+      total_shared(references, predictions, ignore, layers, other)
+        <= total_shared(references, predictions, ignore, layers, partners)
     }
   }
 }
@@ -192,16 +203,21 @@ pub spec fn split_from(outcome: PredictionOutcome) -> Size? {
 }
 
 // For each of the other side's ranges, the units that it shares with a leftover and not with its
-// own partner, which `partners` gives as an index into `own`. One with no partner takes in nothing.
+// own partner, which `partners` gives as an index into `own`. One with no partner takes in nothing,
+// and nor does one in another layer.
 pub spec fn units_beyond(
   leftover: Span,
   others: [Span],
   partners: [Size?],
   own: [Span],
   ignore: [Region],
+  layers: Layers,
 ) -> List<Int> {
   range_list(0, others.size).map(j => {
-    if 0 <= j < others.size and partners.get(j) is some(some(k)) and k < own.size {
+    if 0 <= j < others.size
+        and partners.get(j) is some(some(k))
+        and k < own.size
+        and layers.join(leftover.label, others[j].label) {
       start = max(leftover.start, others[j].start)
       end = min(leftover.end, others[j].end)
       kept_units(ignore, start, end)

@@ -1,6 +1,7 @@
 // Why measuring marks gives the same answers as counting the units of their spans.
 import ../../stretches { Span }
 import ../ignored { Region, kept_units, position_once_cut }
+import ../layers { Layers }
 import ../marks { Mark, overlap }
 import ../optimal { is_best, total_overlap }
 import ../outcomes { amounts_beyond }
@@ -16,9 +17,24 @@ pub spec fn are_marks_of(marks: [Mark], spans: [Span], ignore: [Region]) -> Bool
   marks.size == spans.size and every i, span in spans { is_mark_of(marks[i], span, ignore) }
 }
 
-proof fn pair_measures_the_same(a: Mark, b: Mark, this: Span, that: Span, ignore: [Region]) {
+// Whether two marks on different sides have the same layer just when their labels share one.
+spec fn keep_to(these: [Mark], those: [Mark], layers: Layers) -> Bool {
+  every a in these {
+    every b in those { (a.layer == b.layer) == layers.join(a.label, b.label) }
+  }
+}
+
+proof fn pair_measures_the_same(
+  a: Mark,
+  b: Mark,
+  this: Span,
+  that: Span,
+  ignore: [Region],
+  layers: Layers,
+) {
   require is_mark_of(a, this, ignore), is_mark_of(b, that, ignore)
-  claim overlap(a, b) == shared_units(this, that, ignore)
+  require (a.layer == b.layer) == layers.join(a.label, b.label)
+  claim overlap(a, b) == shared_units(this, that, ignore, layers)
   claim b.start - a.start == shift(this.start, that.start, ignore)
   claim b.end - a.end == shift(this.end, that.end, ignore)
 }
@@ -29,16 +45,18 @@ pub proof fn pairs_measure_the_same(
   references: [Span],
   predictions: [Span],
   ignore: [Region],
+  layers: Layers,
 ) {
   require are_marks_of(expected, references, ignore), are_marks_of(found, predictions, ignore)
+  require keep_to(expected, found, layers)
   claim every i, this in references {
     every j, that in predictions {
-      overlap(expected[i], found[j]) == shared_units(this, that, ignore)
+      overlap(expected[i], found[j]) == shared_units(this, that, ignore, layers)
         and found[j].start - expected[i].start == shift(this.start, that.start, ignore)
         and found[j].end - expected[i].end == shift(this.end, that.end, ignore)
     }
   } by {
-    pair_measures_the_same(expected[i], found[j], this, that, ignore)
+    pair_measures_the_same(expected[i], found[j], this, that, ignore, layers)
   }
 }
 
@@ -48,21 +66,24 @@ proof fn totals_are_the_same(
   references: [Span],
   predictions: [Span],
   ignore: [Region],
+  layers: Layers,
   partners: [Size?],
 ) {
   require are_marks_of(expected, references, ignore), are_marks_of(found, predictions, ignore)
+  require keep_to(expected, found, layers)
   decreases partners.size
   claim total_overlap(expected, found, partners)
-    == total_shared(references, predictions, ignore, partners)
+    == total_shared(references, predictions, ignore, layers, partners)
 
   if partners.size > 0 {
-    pairs_measure_the_same(expected, found, references, predictions, ignore)
+    pairs_measure_the_same(expected, found, references, predictions, ignore, layers)
     totals_are_the_same(
       expected,
       found,
       references,
       predictions,
       ignore,
+      layers,
       partners[..partners.size - 1],
     )
   }
@@ -74,16 +95,19 @@ pub proof fn best_pairing_shares_most(
   references: [Span],
   predictions: [Span],
   ignore: [Region],
+  layers: Layers,
   partners: [Size?],
 ) {
   require are_marks_of(expected, references, ignore), are_marks_of(found, predictions, ignore)
+  require keep_to(expected, found, layers)
   require is_best(expected, found, partners)
-  claim shares_most(references, predictions, ignore, partners)
+  claim shares_most(references, predictions, ignore, layers, partners)
 
   prove every other: List<Size?> {
-    total_overlap(expected, found, other) == total_shared(references, predictions, ignore, other)
+    total_overlap(expected, found, other)
+      == total_shared(references, predictions, ignore, layers, other)
   } by {
-    totals_are_the_same(expected, found, references, predictions, ignore, other)
+    totals_are_the_same(expected, found, references, predictions, ignore, layers, other)
   }
 }
 
@@ -94,12 +118,14 @@ pub proof fn leftovers_measure_the_same(
   own: [Span],
   others: [Span],
   ignore: [Region],
+  layers: Layers,
   partners: [Size?],
 ) {
   require are_marks_of(own_marks, own, ignore), are_marks_of(other_marks, others, ignore)
+  require keep_to(own_marks, other_marks, layers)
   claim every i, span in own {
     amounts_beyond(own_marks[i], other_marks, partners, own_marks)
-        == units_beyond(span, others, partners, own, ignore)
+        == units_beyond(span, others, partners, own, ignore, layers)
       and max(own_marks[i].end - own_marks[i].start, 0) == kept_units(ignore, span.start, span.end)
   }
 
