@@ -1,5 +1,6 @@
 // Laws about several calls. This file is only here for its proofs, and users can't import it.
-import ./stretches { Counts, Layers, Score, Shifts, Span, Region, Tally, compare }
+import ./src/label_rows { is_sum }
+import ./stretches { Counts, LabelRow, Layers, Score, Shifts, Span, Region, Tally, compare }
 
 // Both scores divide by the same numbers, so more hits is a higher score, even after rounding.
 pub proof fn lenient_is_never_below_strict(tally: Tally) {
@@ -9,6 +10,12 @@ pub proof fn lenient_is_never_below_strict(tally: Tally) {
   claim is_at_most(tally.strict().precision(), tally.lenient().precision())
   claim is_at_most(tally.strict().recall(), tally.lenient().recall())
   claim is_at_most(tally.strict().f1(), tally.lenient().f1())
+}
+
+pub proof fn nor_is_it_for_any_label(row: LabelRow) {
+  claim is_at_most(row.strict().precision(), row.lenient().precision())
+  claim is_at_most(row.strict().recall(), row.lenient().recall())
+  claim is_at_most(row.strict().f1(), row.lenient().f1())
 }
 
 // Two scores are both none, or else in this order.
@@ -79,6 +86,16 @@ pub proof fn scores_follow_from_outcomes(
   }
 }
 
+// `Tally.rows` claims the same of their counts and shifts.
+pub proof fn label_scores_add_up(tally: Tally) {
+  spec rows = tally.rows()
+
+  claim rows.sum(row => row.strict().hits) == tally.strict().hits
+  claim rows.sum(row => row.lenient().hits) == tally.lenient().hits
+  claim rows.sum(row => row.strict().references) == tally.strict().references
+  claim rows.sum(row => row.strict().predictions) == tally.strict().predictions
+}
+
 pub fn totals_are_sums(a: Tally, b: Tally) -> Tally {
   claim counts_add_up(a.counts, b.counts, result.counts)
   claim scores_add_up(a.strict(), b.strict(), result.strict())
@@ -87,6 +104,11 @@ pub fn totals_are_sums(a: Tally, b: Tally) -> Tally {
   claim shifts_add_up(a.ends, b.ends, result.ends)
   claim every labels: (Text, Text) {
     result.times_confused(labels) == a.times_confused(labels) + b.times_confused(labels)
+  }
+
+  claim every label: Text {
+    (result.row(label) is none) == (a.row(label) is none and b.row(label) is none)
+      and is_sum(a.row_or_empty(label), b.row_or_empty(label), result.row_or_empty(label))
   }
 
   var total = copy a
@@ -98,6 +120,7 @@ pub proof fn a_total_starts_from_nothing() {
   claim Tally().counts.reference_count() == 0 and Tally().counts.prediction_count() == 0
   claim is_nothing(Tally().starts) and is_nothing(Tally().ends)
   claim every labels: (Text, Text) { Tally().times_confused(labels) == 0 }
+  claim every label: Text { Tally().row(label) is none }
 }
 
 spec fn is_nothing(shifts: Shifts) -> Bool {

@@ -122,6 +122,8 @@ pub fn compare(
     input.has_right_confusions(result) and input.has_right_shifts(result)
   }
 
+  claim if succeeds { input.has_right_rows(result) }
+
   if tolerance < 0 { fail :negative_tolerance }
 
   // A span with no length overlaps nothing, so even a perfect prediction of it would be an error.
@@ -144,6 +146,12 @@ pub fn compare(
   summed = tally.of_document(expected.marks, found.marks, of_references, of_predictions)
 
   proof pairs_measure_the_same(expected.marks, found.marks, references, predictions, ignore, layers)
+  prove expected.marks.map(mark => mark.label) == references.map(span => span.label)
+  prove found.marks.map(mark => mark.label) == predictions.map(span => span.label)
+  prove expected.marks.map(mark => mark.start) == input.starts_once_cut(references)
+  prove found.marks.map(mark => mark.start) == input.starts_once_cut(predictions)
+  prove expected.marks.map(mark => mark.end) == input.ends_once_cut(references)
+  prove found.marks.map(mark => mark.end) == input.ends_once_cut(predictions)
   prove rules.partners_of_references(of_references) == pairs.of_references
   prove rules.partners_of_predictions(of_predictions) == pairs.of_predictions
   proof leftovers_measure_the_same(

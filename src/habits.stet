@@ -43,3 +43,11 @@ pub spec fn Shifts.are_of(self, amounts: [Int?]) -> Bool {
     and @late == amounts.count(each => each is some(amount) and amount > 0)
     and @total == amounts.sum(each => each else 0)
 }
+
+// Whether these count and add up what `before` does, and one more shift.
+pub spec fn Shifts.is_one_more(self, before: Shifts, shift: Int) -> Bool {
+  @early == before.early + Int(shift < 0)
+    and @exact == before.exact + Int(shift == 0)
+    and @late == before.late + Int(shift > 0)
+    and @total == before.total + shift
+}

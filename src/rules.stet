@@ -6,6 +6,7 @@ import ./layers { Layers }
 import ./optimal { is_one_to_one }
 import ./outcomes { PredictionOutcome, ReferenceOutcome }
 import ./pairing { Fit }
+import ./tally { Tally }
 
 pub spec data Input {
   references: List<Span>,
@@ -106,28 +107,75 @@ pub spec fn Input.has_right_confusions(self, report: Report) -> Bool {
 
 // The shifts are those of the pairs, measured with the ignored regions cut out.
 pub spec fn Input.has_right_shifts(self, report: Report) -> Bool {
-  starts = edge_shifts(
+  report.tally.starts.are_of(@start_shifts(report))
+    and report.tally.ends.are_of(@end_shifts(report))
+}
+
+// A label's row has the outcomes and the shifts of just its own ranges. No row is empty, so it has
+// one just if some of them aren't ignored.
+pub spec fn Input.has_right_rows(self, report: Report) -> Bool {
+  has_rows_of(
+    report.tally,
+    @references.map(span => span.label),
+    @predictions.map(span => span.label),
+    report.references,
+    report.predictions,
+    @start_shifts(report),
+    @end_shifts(report),
+  )
+}
+
+// The rest are the terms that those rules use.
+
+// `expected` and `found` are the labels of the references and of the predictions.
+pub spec fn has_rows_of(
+  tally: Tally,
+  expected: [Str],
+  found: [Str],
+  of_references: [ReferenceOutcome],
+  of_predictions: [PredictionOutcome],
+  starts: [Int?],
+  ends: [Int?],
+) -> Bool {
+  every label: Text {
+    row = tally.row_or_empty(label)
+    row.references.are_of(only_for(label, expected, of_references, :ignored))
+      and row.predictions.are_of(only_for(label, found, of_predictions, :ignored))
+      and row.starts.are_of(only_for(label, expected, starts, none))
+      and row.ends.are_of(only_for(label, expected, ends, none))
+  }
+}
+
+// Each range's item if the range has this label, and `blank` if it has another.
+pub spec fn only_for<T: Exact>(label: Str, labels: [Str], items: [T], blank: T) -> List<T> {
+  range_list(0, items.size).map(i => {
+    if 0 <= i < min(labels.size, items.size) and labels[i] == label { items[i] } else { blank }
+  })
+}
+
+spec fn Input.start_shifts(self, report: Report) -> List<Int?> {
+  edge_shifts(
     @starts_once_cut(@references),
     @starts_once_cut(@predictions),
     report.references,
     report.predictions,
   )
-  ends = edge_shifts(
+}
+
+spec fn Input.end_shifts(self, report: Report) -> List<Int?> {
+  edge_shifts(
     @ends_once_cut(@references),
     @ends_once_cut(@predictions),
     report.references,
     report.predictions,
   )
-  report.tally.starts.are_of(starts) and report.tally.ends.are_of(ends)
 }
 
-// The rest are the terms that those rules use.
-
-spec fn Input.starts_once_cut(self, spans: [Span]) -> List<Int> {
+pub spec fn Input.starts_once_cut(self, spans: [Span]) -> List<Int> {
   spans.map(span => position_once_cut(@ignore, span.start))
 }
 
-spec fn Input.ends_once_cut(self, spans: [Span]) -> List<Int> {
+pub spec fn Input.ends_once_cut(self, spans: [Span]) -> List<Int> {
   spans.map(span => position_once_cut(@ignore, span.end))
 }
 

@@ -2,11 +2,11 @@
 // what one long document would have.
 import ./counts { Counts, Score }
 import ./habits { Shifts }
-import ./label_rows { LabelRow, Rows, row_for }
+import ./label_rows { LabelRow, Rows, add_up_to_counts, add_up_to_shifts, are_in_use }
 import ./macro_average { MacroAverage }
 import ./marks { Mark, shifts }
 import ./outcomes { PredictionOutcome, ReferenceOutcome, agree }
-import ./rules { edge_shifts, mistaken_labels }
+import ./rules { edge_shifts, has_rows_of, mistaken_labels, only_for }
 
 pub type Tally {
   pub readonly counts: Counts = Counts {},
@@ -21,6 +21,9 @@ pub type Tally {
   by_label: Rows = Map(),
 }
   claim every _, count in @confused { count > 0 }
+  claim are_in_use(@by_label)
+  claim add_up_to_counts(@by_label.values(), @counts)
+  claim add_up_to_shifts(@by_label.values(), @starts, @ends)
 
 // How many references with one label were paired with a prediction that has another.
 pub data Confusion { reference: Text, prediction: Text, count: Int }
@@ -37,15 +40,14 @@ pub fn of_document(
   of_predictions: [PredictionOutcome],
 ) -> Tally {
   proved require agree(of_references, of_predictions)
+  proved require references.size == of_references.size and predictions.size == of_predictions.size
   claim result.counts.are_of(of_references, of_predictions)
   claim result.counts.reference_count() == of_references.size
   claim result.counts.prediction_count() == of_predictions.size
 
-  spec mistaken = mistaken_labels(
-    references.map(mark => mark.label),
-    predictions.map(mark => mark.label),
-    of_references,
-  )
+  spec expected = references.map(mark => mark.label)
+  spec found = predictions.map(mark => mark.label)
+  spec mistaken = mistaken_labels(expected, found, of_references)
   spec starts = edge_shifts(
     references.map(mark => mark.start),
     predictions.map(mark => mark.start),
@@ -63,6 +65,7 @@ pub fn of_document(
   }
 
   claim result.starts.are_of(starts) and result.ends.are_of(ends)
+  claim has_rows_of(result, expected, found, of_references, of_predictions, starts, ends)
 
   var tally = Tally {
     counts: counts.of_outcomes(of_references, of_predictions),
@@ -87,27 +90,52 @@ pub fn of_document(
     if outcome is :merged(prediction) { merging_predictions.add(prediction) }
   }
 
+  spec counted = tally.by_label
   for index, outcome in of_references {
     invariant every labels: (Text, Text) {
       tally.times_confused(labels) == mistaken[..index].count(each => each == some(labels))
     }
 
     invariant tally.starts.are_of(starts[..index]) and tally.ends.are_of(ends[..index])
+    invariant every label: Text {
+      row = label_rows.row_or_empty(tally.by_label, label)
+      row.references == label_rows.row_or_empty(counted, label).references
+        and row.predictions == label_rows.row_or_empty(counted, label).predictions
+        and row.starts.are_of(only_for(label, expected, starts, none)[..index])
+        and row.ends.are_of(only_for(label, expected, ends, none)[..index])
+    }
 
     :paired(partner, fit) = outcome else continue
     if fit is :wrong_label | :wrong_label_and_edges {
       tally.confused.increment((references[index].label, predictions[partner].label))
     } else if not split_references.has(index) and not merging_predictions.has(partner) {
       (start, end) = shifts(references[index], predictions[partner])
-      tally.starts.record(start)
-      tally.ends.record(end)
-      edit row = tally.by_label[references[index].label]
-      row.starts.record(start)
-      row.ends.record(end)
+      tally.record_shifts(references[index].label, start, end)
     }
   }
 
   tally
+}
+
+fn Tally.record_shifts(edit self, label: Str, start: i128, end: i128) {
+  claim @counts == old @counts and identical(@confused, old @confused)
+  claim @starts.is_one_more(old @starts, start) and @ends.is_one_more(old @ends, end)
+  claim every each: Text {
+    (row, before) = (@row_or_empty(each), (old self).row_or_empty(each))
+    row.references == before.references
+      and row.predictions == before.predictions
+      and if each == label {
+        row.starts.is_one_more(before.starts, start) and row.ends.is_one_more(before.ends, end)
+      } else {
+        row == before
+      }
+  }
+
+  @starts.record(start)
+  @ends.record(end)
+  edit row = @by_label[label]
+  row.starts.record(start)
+  row.ends.record(end)
 }
 
 // Adds another document's tally, or another total.
@@ -120,7 +148,7 @@ pub fn Tally.add(edit self, other: Tally) {
   @starts = @starts.plus(other.starts)
   @ends = @ends.plus(other.ends)
   for labels, count in other.confused { @confused.get_or_insert(labels, 0) += count }
-  for label, row in other.by_label { row_for(edit @by_label, label).add(row) }
+  label_rows.add_all(edit @by_label, other.by_label)
 }
 
 // Credits the pairs that have the right label, and both edges within the tolerance.
@@ -131,13 +159,29 @@ pub fn Tally.lenient(self) -> Score { @counts.score(@counts.correct + @counts.lo
 
 // A row for each label that has a range that isn't ignored, in the order of the labels' bytes.
 pub fn Tally.rows(self) -> List<LabelRow> {
+  claim every row in result { @row(row.label) == row }
+  claim every label: Text {
+    if @row(label) is some(row) { row.label == label and result.has(row) }
+  }
+
+  claim every j, row in result {
+    every earlier in result[..j] { earlier.label < row.label }
+  }
+
+  claim add_up_to_counts(result, @counts) and add_up_to_shifts(result, @starts, @ends)
+
   var rows = @by_label.values()
   rows.sort_by(row => row.label[..])
   rows
 }
 
 // One label's row, or none if it has no ranges but ignored ones.
-pub fn Tally.row(self, label: Str) -> LabelRow? { @by_label.get(label) }
+pub fn Tally.row(self, label: Str) -> LabelRow? {
+  claim (result is not none) == @row_or_empty(label).has_ranges()
+  claim if result is some(row) { row == @row_or_empty(label) }
+
+  @by_label.get(label)
+}
 
 // The mean of the rows' strict figures, or none if there are no rows.
 pub fn Tally.strict_macro(self) -> MacroAverage? {
@@ -179,3 +223,8 @@ pub fn Tally.confusions(self) -> List<Confusion> {
 // How many references with the first label were paired with a prediction that has the second, if
 // the two differ.
 pub spec fn Tally.times_confused(self, labels: (Text, Text)) -> Int { @confused.get(labels) else 0 }
+
+// A label's row, or one that counts nothing if it has none.
+pub spec fn Tally.row_or_empty(self, label: Text) -> LabelRow {
+  label_rows.row_or_empty(@by_label, label)
+}
