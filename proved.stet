@@ -1,5 +1,6 @@
 // Laws about several calls. This file is only here for its proofs, and users can't import it.
 import ./src/label_rows { is_sum }
+import ./src/macro_average { are_in_order, more_hits_never_lower_it }
 import ./stretches { Counts, LabelRow, Layers, Score, Shifts, Span, Region, Tally, compare }
 
 // Both scores divide by the same numbers, so more hits is a higher score, even after rounding.
@@ -16,6 +17,16 @@ pub proof fn nor_is_it_for_any_label(row: LabelRow) {
   claim is_at_most(row.strict().precision(), row.lenient().precision())
   claim is_at_most(row.strict().recall(), row.lenient().recall())
   claim is_at_most(row.strict().f1(), row.lenient().f1())
+}
+
+pub proof fn nor_is_it_for_the_macro_average(tally: Tally) {
+  claim are_in_order(tally.strict_macro(), tally.lenient_macro())
+  claim (tally.strict_macro() is none) == tally.rows().is_empty()
+
+  more_hits_never_lower_it(
+    tally.rows().map(row => row.strict()),
+    tally.rows().map(row => row.lenient()),
+  )
 }
 
 // Two scores are both none, or else in this order.

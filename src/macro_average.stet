@@ -1,4 +1,6 @@
 // Scores in which every label counts the same, however few ranges it has.
+part proofs/macro_average
+
 import ./counts { Score }
 
 // Each figure is the plain mean of that figure over the labels, so `f1` needn't lie between the
@@ -16,4 +18,15 @@ pub fn of(scores: [Score]) -> MacroAverage? {
   }
 }
 
-fn mean(figures: [F64]) -> F64 { figures.sum() / F64(figures.size) }
+fn mean(figures: [F64]) -> F64 {
+  claim identical(result, sum_in_order(figures) / F64(figures.size))
+
+  var sum = 0.0
+  for at, figure in figures {
+    invariant identical(sum, sum_in_order(figures[..at]))
+
+    sum += figure
+  }
+
+  sum / F64(figures.size)
+}
