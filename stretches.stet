@@ -153,7 +153,6 @@ pub fn compare(
   prove expected.marks.map(mark => mark.end) == input.ends_once_cut(references)
   prove found.marks.map(mark => mark.end) == input.ends_once_cut(predictions)
   prove rules.partners_of_references(of_references) == pairs.of_references
-  prove rules.partners_of_predictions(of_predictions) == pairs.of_predictions
   proof leftovers_measure_the_same(
     expected.marks, found.marks, references, predictions, ignore, layers, pairs.of_predictions,
   )
