@@ -32,12 +32,12 @@ fn main() {
 demo/main.stet is a longer example, which lists a name tagger's mistakes. demo/expected.txt is what it prints.
 
 ## What goes in
-A `Span` runs from `start` up to but not including `end`. Positions are any Ints, in a unit of your choice, so turn seconds into milliseconds or samples. Spans may be in any order, and may overlap or nest. Labels have to match exactly, including their case. The tolerance and the ignored regions can be left out.
+A `Span` runs from `start` up to but not including `end`. Positions are any Ints, in a unit of your choice, so turn seconds into milliseconds or samples. Spans may be in any order, and may overlap or nest. Labels have to match exactly, including their case. The tolerance, the ignored regions and the layers can be left out.
 
-`compare` fails with `InvalidInput` for a negative tolerance, a span that doesn't end after it starts, or a region that ends before it starts.
+`compare` fails with `InvalidInput` for a negative tolerance, a span that doesn't end after it starts, a region that ends before it starts, or a label that's in two groups.
 
 ## How ranges are judged
-Ranges that overlap are paired one to one, whatever their labels, for the greatest total overlap. A tie goes to the pairing with more correct pairs, then more right labels, then closer edges, then more ranges left over as `ignored`. Pairings that still tie have the same scores. Ranges that don't overlap are never paired, even within the tolerance.
+Ranges that overlap in the same layer are paired one to one, whatever their labels, for the greatest total overlap. A tie goes to the pairing with more correct pairs, then more right labels, then closer edges, then more ranges left over as `ignored`. Pairings that still tie have the same overall scores, though they may credit different labels. Ranges that don't overlap are never paired, even within the tolerance.
 
 `report.references` and `report.predictions` have an outcome for each range, in the order that you gave them. That order doesn't change what becomes of a range, except that exact repeats get their outcomes in turn.
 
@@ -57,6 +57,19 @@ Ranges that overlap are paired one to one, whatever their labels, for the greate
 
 Ignored regions are cut out before anything is measured, so they add nothing to an overlap, to the distance between two edges, or to how far a range sticks out of another region. A range that's wholly inside one is always `ignored`.
 
+## Layers
+Where labels overlap by design, as speakers and sounds do, pass `layers:` to `compare`.
+
+| `layers` | Meaning |
+|-|-|
+| `:one` | All the labels are in one layer. This is the default. |
+| `:per_label` | Each label is a layer of its own. |
+| `Layers.of_groups([["ann", "bob"], ["music"]])` | Each group is a layer, and all the unlisted labels together make one more. |
+
+Ranges in different layers are never paired, and never make each other merged or split, so each layer gets the outcomes that it would get alone. The tolerance and the ignored regions apply to every layer. There's still one report, whose indexes point into your whole lists.
+
+A group may be empty, repeat a label or have one that no range has. `of_groups` reads the whole list, so call it once, and pass its result for each document.
+
 ## What comes out
 `report.tally` is one document's `Tally`, and `add` sums them.
 
@@ -67,38 +80,47 @@ Ignored regions are cut out before anything is measured, so they add nothing to 
 | `lenient()` | The same, but it also credits `loose_edges`. |
 | `confusions()` | How often each label was taken for another, commonest first. |
 | `starts`, `ends` | How many edges were `early`, `exact` and `late`, their `mean()` shift, and any `habit()`. |
+| `rows()` | A `LabelRow` for each label that has a range that isn't `ignored`, in the order of the labels' bytes. |
+| `row(label)` | One label's row, or none. |
+| `strict_macro()`, `lenient_macro()` | The `precision`, `recall` and `f1`, each as its plain mean over the rows, where a figure with nothing to divide by counts as zero. It's none if there are no rows. |
+
+A row has its `label`, how many of its `references` and its `predictions` are in each category but `ignored`, and its own `strict()`, `lenient()`, `starts` and `ends`. A range counts under its own label, so a wrongly labeled pair is a reference in one row and a prediction in another. The summary's last table has each row's scores, and the macro average.
 
 Edges are measured on pairs that have the right label and aren't part of a split or a merge, and a shift within the tolerance counts too. There's a habit when the early and late counts differ by more than twice the square root of their sum, as with 5 to 0 or 61 to 39. That says which way the errors lean, so look at `exact` to see how common they are.
 
 ## Speed
-A document with a million ranges on each side takes a second or two and under a gigabyte, whether they're apart or end to end. Piles are slower, up to the cube of their depth. With ten ranges over every position, a million on each side take about 10 s. If all the ranges overlap each other, 900 on each side can take 4 s, and 3,000 about two minutes. Memory grows with the number of overlaps. test/large.stet times these shapes.
+A document with a million ranges on each side takes a second or two and under a gigabyte, whether they're apart or end to end. So it does with 100,000 labels, as one document or added up from many, and overlaps across layers cost nothing. Piles within a layer are slower, up to the cube of their depth. With ten ranges over every position, a million on each side take about 10 s. If all the ranges overlap each other, 900 on each side can take 4 s, and 3,000 about two minutes. Memory grows with the number of overlaps. test/large.stet times these shapes.
 
 ## What's proved
-The proofs cover every call that returns. They measure overlaps and distances by counting the units that aren't ignored, one at a time, so they cover the cutting out of regions too. The claims are on `compare`, in src/rules.stet and in proved.stet.
+The proofs cover every call that returns. They measure overlaps and distances by counting the units that aren't ignored, one at a time, so they cover the cutting out of regions too. The claims are on `compare`, in src/rules.stet, in src/tally.stet and in proved.stet.
 
 Proved of a document:
-- `compare` refuses just the input that's listed above.
+- `compare` refuses just the input that's listed above. If it names a label, that's the first one that an earlier group has.
 - Every range gets one outcome, and each count is the number of outcomes in its category.
-- The two ranges of a pair share a unit that isn't ignored, and their fit follows from their labels and edges as in the table.
+- The two ranges of a pair are in the same layer and share a unit that isn't ignored, and their fit follows from their labels and edges as in the table.
 - A range that's wholly inside the ignored regions is `ignored`, so it's in no pair and no score. Any other leftover is `ignored` just when the table says so.
-- Given the pairs, the remaining leftovers are `merged` or `split` just when the rule above says so, and name a range that covers most of them beyond its own partner.
+- Given the pairs, the remaining leftovers are `merged` or `split` just when the rule above says so of their own layer, and name a range in it that covers most of them beyond its own partner.
 - The confused labels, and the counts and totals of the edge shifts, are those of the pairs. `confusions()` lists each one once, commonest first.
+- A label has a row just when one of its ranges isn't `ignored`, and the row's counts and edge shifts are those of its own ranges. `rows()` lists each row once, in order.
 
 Proved of scores and totals:
 - Strict hits are the `correct` pairs, and lenient hits add those with `loose_edges`. Both are out of the ranges that aren't `ignored`.
-- Precision, recall and F1 are those counts divided, and the lenient ones are never below the strict ones, even after rounding.
+- Precision, recall and F1 are those counts divided, and the lenient ones are never below the strict ones, even after rounding. Nor are they for any label, or in the macro average.
+- The rows add up to the tally's own counts, hits and edge shifts, leaving aside what's ignored.
 - A habit is always the commoner of the two errors. If an edge only errs one way, there's a habit just when it has done so five times or more.
-- A new `Tally` is empty, and `add` sums each category's count, each score's hits and totals, the edge shifts and the confused labels.
+- A new `Tally` is empty, and `add` sums each category's count, each score's hits and totals, the edge shifts, the confused labels and each label's row.
 
 The solver that chooses the pairs is only proved to pair ranges that overlap. The rest of its answer is checked on every call, by a check that's proved to let no wrong answer through. A failure would be a bug in this package, and panics:
 - No range is in two pairs, so one long prediction never earns credit for several references. It follows that the counts add up to the number of references and to the number of predictions, and that hits are never more than either.
-- No other pairing has a greater total overlap outside the ignored regions.
+- No other pairing that keeps to the layers has a greater total overlap outside the ignored regions.
 
 Only tested:
 - Ties between pairings, against a plain version that tries every pairing, and ties between the ranges that a merge or a split could name.
-- That no score depends on how a remaining tie falls.
+- That neither overall score depends on how a remaining tie falls.
+- That each layer gets just the outcomes that it would get alone, ties included.
 - That the order of the input changes neither the tally nor any range's outcome.
 - That adding a wholly ignored range, or putting more units inside an ignored region, leaves the other outcomes as they were.
 - That two documents' tallies add up to what one joined document gives.
-- `mean()`, how large a lead makes a habit when an edge errs both ways, the order of confusions with the same count, the summary, and which bad input a refusal names.
+- That the macro figures are the means of the rows' figures.
+- `mean()`, how large a lead makes a habit when an edge errs both ways, the order of confusions with the same count, the summary, and which of several bad inputs is refused.
 - That `compare` ends without a panic, including at both ends of the Ints, and its speed.
