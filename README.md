@@ -89,7 +89,7 @@ A row has its `label`, how many of its `references` and its `predictions` are in
 Edges are measured on pairs that have the right label and aren't part of a split or a merge, and a shift within the tolerance counts too. There's a habit when the early and late counts differ by more than twice the square root of their sum, as with 5 to 0 or 61 to 39. That says which way the errors lean, so look at `exact` to see how common they are.
 
 ## Speed
-A document with a million ranges on each side takes a second or two and under a gigabyte, whether they're apart or end to end. So it does with 100,000 labels, as one document or added up from many, and overlaps across layers cost nothing. Piles within a layer are slower, up to the cube of their depth. With ten ranges over every position, a million on each side take about 10 s. If all the ranges overlap each other, 900 on each side can take 4 s, and 3,000 about two minutes. Memory grows with the number of overlaps. test/large.stet times these shapes.
+A document with a million ranges on each side takes a second or two and under a gigabyte, whether they're apart or end to end. So it does with 100,000 labels, as one document or added up from many, or about 5 s if the ranges are in random order and the labels are long. Overlaps across layers cost nothing. Piles within a layer are slower, up to the cube of their depth. With ten ranges over every position, a million on each side take about 10 s. If all the ranges overlap each other, 900 on each side can take 4 s, and 3,000 about two minutes. Memory grows with the number of overlaps. test/large.stet times these shapes.
 
 ## What's proved
 The proofs cover every call that returns. They measure overlaps and distances by counting the units that aren't ignored, one at a time, so they cover the cutting out of regions too. The claims are on `compare`, in src/rules.stet, in src/tally.stet and in proved.stet.
