@@ -1,7 +1,7 @@
 # Notes
 
 ## Open questions
-- **Should a tie be allowed to decide which label gets a hit?** It is, since outcomes in one layer have to stay as they were. Take the references 0..10 a and 10..20 b, and the predictions 0..5 a, 15..20 b and 0..20 c. Either reference could go to c, and the other one's label gets the lenient hit. The tally's own scores are the same either way, but the rows aren't, and the macro average needn't be. The alternative is another tie-break, such as by the labels' bytes.
+- **Should a `correct` pair lose its lenient credit when it's below the least share?** It doesn't. The ticket for the least share makes no exception for it, but that clashes with rule 4, which I kept. At a tolerance of 2, the prediction 2..6 is correct for the reference 0..4, with a share of only 2 in 6. Without the exception, at 50 it would score 1 strictly and 0 leniently. So the least share only applies to pairs with loose edges, and a score "at 50% overlap" can include short ranges that overlap less. At a tolerance of 0 the two never clash. The alternative is to give up rule 4, or to let the least share lower the strict score too.
 
 ## Rules that must always hold
 1. Every reference range and every predicted range falls into exactly one category, and is counted once.
@@ -14,20 +14,25 @@
 8. Inserting more text inside an ignored region, and moving what follows along, doesn't change my results.
 9. Each layer's ranges get just the outcomes that they'd get if I compared them alone, apart from the indexes.
 10. The labels' rows add up to the tally's own counts, hits and edge shifts, leaving aside what's ignored.
+11. The least share never changes a pairing, an outcome, a category's count, a confusion, an edge shift or a strict score.
+12. Raising the least share never raises a lenient score.
 
 ## Other rules
 - If several pairs could have merged or split a leftover, its outcome names the one that covers most of it beyond its own partner, and then the one that starts first.
 - If pairings still tie after the README's tie-breaks, the choice is arbitrary but repeatable. It depends only on the positions and labels in that chain of overlapping ranges, including the parts that are ignored.
 - Ignored regions that touch or overlap act as one, and an empty one ignores nothing.
 - Confusions with the same count are listed in the order of their labels' bytes.
-- If several inputs are bad, `compare` reports the first: the tolerance, and then the references, predictions, regions and groups in order. Of the labels that are in two groups, it names the first, in reading order, that an earlier group has.
+- If several inputs are bad, `compare` reports the first: the tolerance, and then the references, predictions, regions and groups in order, and last the least share, which has to be from 0 to 100. Of the labels that are in two groups, it names the first, in reading order, that an earlier group has.
 - The summary prints a score that has nothing to divide by as "n/a", and a mean shift that rounds to zero as 0.00, never -0.00.
 - A label has a row just when some range with it isn't `ignored`, and a range counts under its own label.
 - The macro average is the plain mean of each figure over the rows, where one with nothing to divide by counts as zero.
 - The summary's last table has a line for each row and then "macro average". It's left out if there are no rows.
+- A pair's share is its overlap divided by the length that its own two ranges cover together, both without what's ignored. It's compared with the least share exactly.
+- A pair that's below the least share still counts among the references and predictions of a score. Adding tallies sums their hits, each as it was earned under its own least share.
 
 The owner has settled these:
-- Lenient scoring forgives edges, but not labels. A pair with the right label earns lenient credit however little it overlaps, as 999..2000 does for 0..1000.
+- Lenient scoring forgives edges, but not labels. A pair with loose edges earns lenient credit if it reaches the least share. That's 0 by default, at which even 999..2000 earns it for 0..1000.
+- A tie that remains may decide which label gets a hit, and whether a pair reaches the least share, so long as it's repeatable.
 - Only the leftovers of a split or a merge are called that. The piece that got paired is judged like any other pair, so a range cut in two is usually one pair with loose edges and one `split`.
 - Of a range that's partly in an ignored region, only the part outside counts. It isn't dropped whole, unless it's left over and sticks out by no more than the tolerance. Such a reference counts if it's paired and not otherwise, so two programs' recall can have slightly different totals. With a wide tolerance, a tiny region excuses a lot: at 100, ignoring 70..71 excuses a missed 0..150.
 - A range with `start == end` is refused. A single point needs a length of one.
