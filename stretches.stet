@@ -48,6 +48,7 @@ pub type InvalidInput =
   | bad_prediction(Size)
   | bad_region(Size)
   | label_in_two_groups(Text)
+  | bad_least_share
 
 pub InvalidInput is Shown {
   fn text(self) -> Text {
@@ -57,6 +58,7 @@ pub InvalidInput is Shown {
       :bad_prediction(index) => "the prediction at index {index} doesn't end after it starts"
       :bad_region(index) => "the ignored region at index {index} ends before it starts"
       :label_in_two_groups(label) => "the label \"{label}\" is in two groups"
+      :bad_least_share => "the least share isn't from 0 to 100"
     }
   }
 }
@@ -71,20 +73,24 @@ pub data Report {
 // Compares one document's predictions with its references. The ranges may be in any order, and may
 // overlap. An edge counts as right if it's no more than `tolerance` from the reference's. The parts
 // of ranges that are inside the regions in `ignore` aren't scored. Each of the `layers` is judged
-// as if it were alone.
+// as if it were alone. A pair with loose edges only earns lenient credit if its overlap is at least
+// `least_share` percent of what its two ranges cover together.
 pub fn compare(
   references: [Span],
   predictions: [Span],
   tolerance: Int = 0,
   ignore: [Region] = [],
   layers: Layers = :one,
+  least_share: Int = 0,
 ) -> Report fails InvalidInput {
   claim fails
     == (tolerance < 0
       or references.any(span => span.start >= span.end)
       or predictions.any(span => span.start >= span.end)
       or ignore.any(region => region.start > region.end)
-      or not layering.are_disjoint(layers.groups()))
+      or not layering.are_disjoint(layers.groups())
+      or least_share < 0
+      or least_share > 100)
 
   claim if fails :label_in_two_groups(label) { layering.is_first_repeat(label, layers.groups()) }
 
@@ -131,6 +137,7 @@ pub fn compare(
   if predictions.find_where(has_no_length) is some(index) { fail :bad_prediction(index) }
   if ignore.find_where(is_backward) is some(index) { fail :bad_region(index) }
   if layering.repeated_label(layers) is some(label) { fail :label_in_two_groups(label) }
+  if not (0 <= least_share <= 100) { fail :bad_least_share }
 
   regions = Ignored(ignore)
   numbers = layering.numbers(layers, references, predictions)
@@ -143,7 +150,8 @@ pub fn compare(
   pairs = pairing.pair(expected, found, tolerance)
   of_references = outcomes.of_references(expected, found, pairs, tolerance)
   of_predictions = outcomes.of_predictions(expected, found, pairs, tolerance)
-  summed = tally.of_document(expected.marks, found.marks, of_references, of_predictions)
+  summed =
+    tally.of_document(expected.marks, found.marks, of_references, of_predictions, least_share)
 
   proof pairs_measure_the_same(expected.marks, found.marks, references, predictions, ignore, layers)
   prove expected.marks.map(mark => mark.label) == references.map(span => span.label)

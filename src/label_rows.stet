@@ -13,7 +13,10 @@ pub data LabelRow {
   predictions: PredictionCounts = PredictionCounts {},
   starts: Shifts = Shifts {},
   ends: Shifts = Shifts {},
-}
+
+  // How many of the label's pairs with loose edges fell short of the least share.
+  below_share: Size = 0,
+} where below_share <= references.loose_edges
 
 pub data ReferenceCounts {
   correct: Size = 0,
@@ -36,8 +39,10 @@ pub data PredictionCounts {
 // Credits the label's pairs that have both edges within the tolerance.
 pub fn LabelRow.strict(self) -> Score { @score(@references.correct) }
 
-// Credits the label's pairs, wherever their edges are.
-pub fn LabelRow.lenient(self) -> Score { @score(@references.correct + @references.loose_edges) }
+// Also credits its pairs with loose edges that reached the least share.
+pub fn LabelRow.lenient(self) -> Score {
+  @score(@references.correct + @references.loose_edges - @below_share)
+}
 
 fn LabelRow.score(self, hits: Int) -> Score {
   Score { hits, references: @references.total(), predictions: @predictions.total() }
@@ -48,6 +53,7 @@ internal fn LabelRow.add(edit self, other: LabelRow) {
   @predictions = @predictions.plus(other.predictions)
   @starts = @starts.plus(other.starts)
   @ends = @ends.plus(other.ends)
+  @below_share += other.below_share
 }
 
 pub fn ReferenceCounts.total(self) -> Int {

@@ -29,6 +29,12 @@ pub fn overlap(a: Mark, b: Mark) -> i128 {
   max(i128(min(a.end, b.end)) - max(a.start, b.start), 0)
 }
 
+// Whether two marks have at least `percent` percent of the units that they cover in common.
+pub fn reaches_share(a: Mark, b: Mark, percent: Int) -> Bool {
+  common = overlap(a, b)
+  100 * common >= percent * (a.length() + b.length() - common)
+}
+
 // How far each edge of a prediction is after the reference's. It's negative if the edge is early.
 pub fn shifts(reference: Mark, prediction: Mark) -> (i128, i128) {
   (i128(prediction.start) - reference.start, i128(prediction.end) - reference.end)

@@ -4,7 +4,7 @@ import ./counts { Counts, Score }
 import ./habits { Shifts }
 import ./label_rows { LabelRow, Rows, add_up_to_counts, add_up_to_shifts, are_in_use }
 import ./macro_average { MacroAverage }
-import ./marks { Mark, shifts }
+import ./marks { Mark, reaches_share, shifts }
 import ./outcomes { PredictionOutcome, ReferenceOutcome, agree }
 import ./rules { edge_shifts, has_rows_of, mistaken_labels, only_for }
 
@@ -14,6 +14,9 @@ pub type Tally {
   // The edges of the pairs that have the right label, and aren't part of a split or a merge.
   pub readonly starts: Shifts = Shifts {},
   pub readonly ends: Shifts = Shifts {},
+
+  // How many of the pairs with loose edges fell short of the least share.
+  pub readonly below_share: Size = 0,
 
   // The pairs with a wrong label, by the reference's label and then the prediction's.
   confused: Map<(Text, Text), Int> = Map(),
@@ -38,6 +41,7 @@ pub fn of_document(
   predictions: [Mark],
   of_references: [ReferenceOutcome],
   of_predictions: [PredictionOutcome],
+  least_share: Int,
 ) -> Tally {
   proved require agree(of_references, of_predictions)
   proved require references.size == of_references.size and predictions.size == of_predictions.size
@@ -112,9 +116,20 @@ pub fn of_document(
       (start, end) = shifts(references[index], predictions[partner])
       tally.record_shifts(references[index].label, start, end)
     }
+
+    // A correct pair keeps its credit at any share, or the lenient score could be below the strict.
+    if fit is :loose_edges
+        and not reaches_share(references[index], predictions[partner], least_share) {
+      tally.record_below_share(references[index].label)
+    }
   }
 
   tally
+}
+
+fn Tally.record_below_share(edit self, label: Str) {
+  @below_share += 1
+  @by_label[label].below_share += 1
 }
 
 fn Tally.record_shifts(edit self, label: Str, start: i128, end: i128) {
@@ -147,6 +162,7 @@ pub fn Tally.add(edit self, other: Tally) {
   @counts = @counts.plus(other.counts)
   @starts = @starts.plus(other.starts)
   @ends = @ends.plus(other.ends)
+  @below_share += other.below_share
   for labels, count in other.confused { @confused.get_or_insert(labels, 0) += count }
   label_rows.add_all(edit @by_label, other.by_label)
 }
@@ -154,8 +170,10 @@ pub fn Tally.add(edit self, other: Tally) {
 // Credits the pairs that have the right label, and both edges within the tolerance.
 pub fn Tally.strict(self) -> Score { @counts.score(@counts.correct) }
 
-// Credits the pairs that have the right label, wherever their edges are.
-pub fn Tally.lenient(self) -> Score { @counts.score(@counts.correct + @counts.loose_edges) }
+// Also credits the pairs with loose edges that reached the least share.
+pub fn Tally.lenient(self) -> Score {
+  @counts.score(@counts.correct + @counts.loose_edges - @below_share)
+}
 
 // A row for each label that has a range that isn't ignored, in the order of the labels' bytes.
 pub fn Tally.rows(self) -> List<LabelRow> {
