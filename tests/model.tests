@@ -2,8 +2,8 @@
 // every pairing. It calls nothing of the package's.
 import random
 import stretches {
-  Fit, LabelRow, Layers, PredictionCounts, ReferenceCounts, Region, Report, Score, Shifts, Span,
-  compare, summary,
+  Fit, LabelRow, Layers, MacroAverage, PredictionCounts, ReferenceCounts, Region, Report, Score,
+  Shifts, Span, compare, summary,
 }
 
 const page_size = 24
@@ -15,6 +15,7 @@ data Document {
   tolerance: Int,
   ignore: List<Region>,
   layers: Layering = :one,
+  least_share: Int = 0,
 }
 
 type Layering = one | per_label | groups(List<List<Text>>)
@@ -53,7 +54,17 @@ fn for_documents(seed: u64, check: fn(Document, edit random.Rng)) {
   for _ in 0..20 {
     document = random_document(edit rng)
     check(document, edit rng)
-    check(in_layers(document, edit rng), edit rng)
+    layered = in_layers(document, edit rng)
+    check(layered, edit rng)
+    check(with_a_share(if rng.below(2) == 0 { document } else { layered }, edit rng), edit rng)
+  }
+}
+
+// Half are multiples of 25, which short ranges often meet exactly.
+fn with_a_share(document: Document, edit rng: random.Rng) -> Document {
+  Document {
+    ..document,
+    least_share: if rng.below(2) == 0 { 25 * rng.below(5) } else { rng.below(101) },
   }
 }
 
@@ -89,7 +100,9 @@ fn Document.report(self) -> Report {
     :groups(groups) => Layers.of_groups(groups)
   }
 
-  compare(@references, @predictions, @tolerance, @ignore, layers) catch e { panic("{e}") }
+  compare(@references, @predictions, @tolerance, @ignore, layers, @least_share) catch e {
+    panic("{e}")
+  }
 }
 
 fn Document.layer(self, label: Str) -> Text {
@@ -283,6 +296,30 @@ test "the edges and confusions are those of the pairs" (seed: u64) {
   })
 }
 
+fn Document.reaches_share(self, pair: Pair) -> Bool {
+  (a, b) = (pair.reference, pair.prediction)
+  together = @units(0, page_size).count(unit => a.start <= unit < a.end or b.start <= unit < b.end)
+  100 * @common(a, b).size >= @least_share * together
+}
+
+fn Document.earns_lenient_credit(self, pair: Pair) -> Bool {
+  pair.reference.label == pair.prediction.label and (pair.fit == :correct or @reaches_share(pair))
+}
+
+test "the lenient hits are the rightly labeled pairs that are correct or reach the share" (
+  seed: u64,
+) {
+  for_documents(seed, (document, edit _) => {
+    report = document.report()
+    hits = document.pairs(report).filter(pair => document.earns_lenient_credit(pair))
+    expect report.tally.lenient() == Score { ..report.tally.strict(), hits: hits.size }
+    for row in report.tally.rows() {
+      own = hits.count(pair => pair.reference.label == row.label)
+      expect row.lenient() == Score { ..row.strict(), hits: own }
+    }
+  })
+}
+
 fn indexes_where(spans: [Span], is_wanted: fn(Span) -> Bool) -> List<Size> {
   List<Size>.filled_by(spans.size, index => index).filter(index => is_wanted(spans[index]))
 }
@@ -312,6 +349,11 @@ fn Document.row(self, report: Report, label: Str) -> LabelRow? {
     },
     starts: shifts_of(pairs.map(pair => @shift(pair.reference.start, pair.prediction.start))),
     ends: shifts_of(pairs.map(pair => @shift(pair.reference.end, pair.prediction.end))),
+    below_share: @pairs(report).count(pair => {
+      pair.reference.label == label
+        and pair.prediction.label == label
+        and not @earns_lenient_credit(pair)
+    }),
   }
 }
 
@@ -395,6 +437,7 @@ test "nor does it in a document with long chains of ties" (seed: u64) {
   document = long_document(edit rng)
   expect_same_when_shuffled(document, edit rng)
   expect_same_when_shuffled(in_layers(document, edit rng), edit rng)
+  expect_same_when_shuffled(with_a_share(document, edit rng), edit rng)
 }
 
 // Random documents seldom have two ranges that differ only in what's ignored.
@@ -464,6 +507,7 @@ fn Document.moved(self, distance: Int) -> Document {
     predictions: moved(@predictions, distance),
     tolerance: @tolerance,
     layers: @layers,
+    least_share: @least_share,
     ignore: @ignore.map(each => Region { start: each.start + distance, end: each.end + distance }),
   }
 }
@@ -488,6 +532,7 @@ test "a document that's stretched over all of the Ints has the same outcomes" (s
       predictions: scaled(centered.predictions, factor),
       tolerance: centered.tolerance * factor,
       layers: centered.layers,
+      least_share: centered.least_share,
       ignore: centered.ignore.map(each => Region {
         start: each.start * factor,
         end: each.end * factor,
@@ -496,6 +541,7 @@ test "a document that's stretched over all of the Ints has the same outcomes" (s
 
     expect stretched.report().references == document.report().references
     expect stretched.report().predictions == document.report().predictions
+    expect stretched.report().tally.lenient() == document.report().tally.lenient()
   })
 }
 
@@ -503,7 +549,8 @@ fn scaled(spans: [Span], factor: Int) -> List<Span> {
   spans.map(span => Span { ..span, start: span.start * factor, end: span.end * factor })
 }
 
-// Ties fall differently in the mirror, so this fails if a score is left to chance.
+// Ties fall differently in the mirror, so this fails if a score is left to chance. There's no least
+// share, since a tie may decide whether a pair reaches one.
 test "a document has the same scores when it's read from right to left" (seed: u64) {
   var rng = random.new(seed)
   document = long_document(edit rng)
@@ -529,6 +576,7 @@ test "how long the ignored regions are makes no difference" (seed: u64) {
       predictions: document.predictions.map(span => document.padded_span(span)),
       tolerance: document.tolerance,
       layers: document.layers,
+      least_share: document.least_share,
       ignore: document.ignore.map(each => Region {
         start: document.padded(each.start),
         end: document.padded(each.end),
@@ -555,6 +603,7 @@ test "two documents add up to what they give when they're joined" (seed: u64) {
       ..random_document(edit rng),
       tolerance: document.tolerance,
       layers: document.layers,
+      least_share: document.least_share,
     }
 
     earlier = other.moved(-100)
@@ -563,6 +612,7 @@ test "two documents add up to what they give when they're joined" (seed: u64) {
       predictions: document.predictions + earlier.predictions,
       tolerance: document.tolerance,
       layers: document.layers,
+      least_share: document.least_share,
       ignore: document.ignore + earlier.ignore,
     }
 
@@ -623,17 +673,40 @@ test "each lenient score is between the strict one and 1" (seed: u64) {
     tally = document.report().tally
     expect_in_order(tally.strict(), tally.lenient())
     for row in tally.rows() { expect_in_order(row.strict(), row.lenient()) }
-    if tally.strict_macro() is some(strict) {
-      expect tally.lenient_macro() is some(lenient)
-        and 0.0 <= strict.precision <= lenient.precision <= 1.0
-        and 0.0 <= strict.recall <= lenient.recall <= 1.0
-        and 0.0 <= strict.f1 <= lenient.f1 <= 1.0
-    }
+    expect_averages_in_order(tally.strict_macro(), tally.lenient_macro())
   })
 }
 
-fn expect_in_order(strict: Score, lenient: Score) {
-  expect 0.0 <= (strict.precision() else 0.0) <= (lenient.precision() else 0.0) <= 1.0
-  expect 0.0 <= (strict.recall() else 0.0) <= (lenient.recall() else 0.0) <= 1.0
-  expect 0.0 <= (strict.f1() else 0.0) <= (lenient.f1() else 0.0) <= 1.0
+test "raising the least share changes only the lenient scores, and never raises one" (seed: u64) {
+  for_documents(seed, (document, edit rng) => {
+    raised = document.least_share + rng.below(101 - document.least_share)
+    (before, after) = (document.report(), Document { ..document, least_share: raised }.report())
+    expect after.references == before.references and after.predictions == before.predictions
+
+    (low, high) = (after.tally, before.tally)
+    expect low.counts == high.counts and low.confusions() == high.confusions()
+    expect low.starts == high.starts and low.ends == high.ends
+    expect low.strict() == high.strict() and low.strict_macro() == high.strict_macro()
+    expect low.rows().map(row => LabelRow { ..row, below_share: 0 })
+      == high.rows().map(row => LabelRow { ..row, below_share: 0 })
+
+    expect_in_order(low.lenient(), high.lenient())
+    for i, row in low.rows() { expect_in_order(row.lenient(), high.rows()[i].lenient()) }
+    expect_averages_in_order(low.lenient_macro(), high.lenient_macro())
+  })
+}
+
+fn expect_averages_in_order(low: MacroAverage?, high: MacroAverage?) {
+  if low is some(a) {
+    expect high is some(b)
+      and 0.0 <= a.precision <= b.precision <= 1.0
+      and 0.0 <= a.recall <= b.recall <= 1.0
+      and 0.0 <= a.f1 <= b.f1 <= 1.0
+  }
+}
+
+fn expect_in_order(low: Score, high: Score) {
+  expect 0.0 <= (low.precision() else 0.0) <= (high.precision() else 0.0) <= 1.0
+  expect 0.0 <= (low.recall() else 0.0) <= (high.recall() else 0.0) <= 1.0
+  expect 0.0 <= (low.f1() else 0.0) <= (high.f1() else 0.0) <= 1.0
 }
