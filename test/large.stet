@@ -87,7 +87,28 @@ fn run_many_labels() {
     run_labeled("speakers in turn", in_turn, :one, document_size)
     run_labeled("speakers at once, a layer each", at_once, :per_label, document_size)
     run_labeled("speakers at once, in couples", at_once, couples, document_size)
+    run_least_share(in_turn, document_size)
   }
+}
+
+// Every other prediction has just half of its reference, and the rest fall short of that.
+fn run_least_share(references: [Span], document_size: Size) {
+  shape = "speakers cut short, at 50%, {document_size} to a document"
+  predictions = List.filled_by(references.size, i => Span {
+    ..references[i],
+    end: references[i].start + 5 - i % 2,
+  })
+
+  started = Clock.monotonic()
+  var total = Tally()
+  for from in 0..references.size by document_size {
+    to = from + document_size
+    total.add(stretches.compare(references[from..to], predictions[from..to], least_share: 50).tally)
+  }
+
+  hits = total.rows().sum(row => row.lenient().hits)
+  report_time(shape, hits, Clock.monotonic() - started)
+  if hits != references.size / 2 or hits != total.lenient().hits { fail WrongAnswer { shape } }
 }
 
 fn speaker(number: Int) -> Text { "speaker {number}" }
