@@ -1,6 +1,7 @@
 // Laws about several calls. This file is only here for its proofs, and users can't import it.
 import ./src/label_rows { is_sum }
 import ./src/macro_average { are_in_order, more_hits_never_lower_it }
+import ./src/rules { Input }
 import ./stretches { Counts, LabelRow, Layers, Score, Shifts, Span, Region, Tally, compare }
 
 // Both scores divide by the same numbers, so more hits is a higher score, even after rounding.
@@ -67,29 +68,35 @@ pub fn no_range_earns_credit_twice(
   tolerance: Int,
   ignore: [Region],
   layers: Layers,
+  least_share: Int,
 ) -> Bool {
   claim if succeeds { result }
 
-  tally = compare(references, predictions, tolerance, ignore, layers).tally
+  tally = compare(references, predictions, tolerance, ignore, layers, least_share).tally
   score = tally.lenient()
   score.references == references.size - tally.counts.ignored_references
     and score.predictions == predictions.size - tally.counts.ignored_predictions
     and score.hits <= min(score.references, score.predictions)
 }
 
-// Strict scoring credits the correct pairs, and lenient scoring those with loose edges too.
+// Strict scoring credits the correct pairs, and lenient scoring those with loose edges too,
+// unless they're below the least share.
 pub proof fn scores_follow_from_outcomes(
   references: [Span],
   predictions: [Span],
   tolerance: Int,
   ignore: [Region],
   layers: Layers,
+  least_share: Int,
 ) {
-  claim if compare(references, predictions, tolerance, ignore, layers) returns report {
+  spec input = Input { references, predictions, tolerance, ignore, layers, least_share }
+
+  claim if compare(references, predictions, tolerance, ignore, layers, least_share) returns report {
     report.tally.strict().hits == report.references.count(each => each is :paired(_, :correct))
       and report.tally.lenient().hits
         == report.tally.strict().hits
           + report.references.count(each => each is :paired(_, :loose_edges))
+          - input.shortfalls(report.references).count(is_short => is_short)
       and report.tally.strict().references
         == references.size - report.references.count(each => each is :ignored)
       and report.tally.strict().predictions

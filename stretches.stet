@@ -14,6 +14,7 @@ import ./src/outcomes
 import ./src/pairing
 import ./src/proofs/marks_of_spans {
   are_marks_of, best_pairing_shares_most, leftovers_measure_the_same, pairs_measure_the_same,
+  shares_measure_the_same,
 }
 import ./src/rules
 import ./src/summary as tables
@@ -111,7 +112,7 @@ pub fn compare(
   claim if succeeds { outcomes.agree(result.references, result.predictions) }
 
   // These are spelled out in src/rules.stet.
-  spec input = rules.Input { references, predictions, tolerance, ignore, layers }
+  spec input = rules.Input { references, predictions, tolerance, ignore, layers, least_share }
   claim if succeeds {
     input.has_greatest_overlap(result) and input.has_fair_pairs(result)
   }
@@ -129,6 +130,7 @@ pub fn compare(
   }
 
   claim if succeeds { input.has_right_rows(result) }
+  claim if succeeds { input.has_right_shortfalls(result) }
 
   if tolerance < 0 { fail :negative_tolerance }
 
@@ -170,6 +172,7 @@ pub fn compare(
   proof best_pairing_shares_most(
     expected.marks, found.marks, references, predictions, ignore, layers, pairs.of_references,
   )
+  proof shares_measure_the_same(expected.marks, found.marks, input, of_references)
 
   Report { references: of_references, predictions: of_predictions, tally: summed }
 }

@@ -125,8 +125,7 @@ pub fn of_outcomes(
   spec expected = references.map(mark => mark.label)
   spec found = predictions.map(mark => mark.label)
 
-  claim are_in_use(result)
-    and every _, row in result { row.starts == Shifts {} and row.ends == Shifts {} }
+  claim only_count_ranges(result)
   claim count_references(result.values(), of_references)
     and count_predictions(result.values(), of_predictions)
   claim every label: Text {
@@ -138,6 +137,7 @@ pub fn of_outcomes(
 
   var rows = Rows()
   for i, outcome in of_references {
+    invariant only_count_ranges(rows)
     invariant count_references(rows.values(), of_references[..i])
       and count_predictions(rows.values(), [])
     invariant every label: Text {
@@ -146,12 +146,11 @@ pub fn of_outcomes(
         and row_or_empty(rows, label).predictions.are_of([])
     }
 
-    if outcome is not :ignored {
-      row_for(edit rows, references[i].label).references.record(outcome)
-    }
+    record_reference(edit rows, references[i].label, outcome)
   }
 
   for j, outcome in of_predictions {
+    invariant only_count_ranges(rows)
     invariant count_references(rows.values(), of_references)
       and count_predictions(rows.values(), of_predictions[..j])
     invariant every label: Text {
@@ -161,12 +160,32 @@ pub fn of_outcomes(
           .are_of(only_for(label, found, of_predictions, :ignored)[..j])
     }
 
-    if outcome is not :ignored {
-      row_for(edit rows, predictions[j].label).predictions.record(outcome)
-    }
+    record_prediction(edit rows, predictions[j].label, outcome)
   }
 
   rows
+}
+
+fn record_reference(edit rows: Rows, label: Str, outcome: ReferenceOutcome) {
+  spec one = row_of_reference(outcome)
+
+  proved require only_count_ranges(rows)
+  claim only_count_ranges(rows) and add_up((old rows).values(), [one], rows.values())
+  claim is_sum(row_or_empty(old rows, label), one, row_or_empty(rows, label))
+  claim every other: Text { other == label or rows.get(other) == (old rows).get(other) }
+
+  if outcome is not :ignored { row_for(edit rows, label).references.record(outcome) }
+}
+
+fn record_prediction(edit rows: Rows, label: Str, outcome: PredictionOutcome) {
+  spec one = row_of_prediction(outcome)
+
+  proved require only_count_ranges(rows)
+  claim only_count_ranges(rows) and add_up((old rows).values(), [one], rows.values())
+  claim is_sum(row_or_empty(old rows, label), one, row_or_empty(rows, label))
+  claim every other: Text { other == label or rows.get(other) == (old rows).get(other) }
+
+  if outcome is not :ignored { row_for(edit rows, label).predictions.record(outcome) }
 }
 
 pub fn add_all(edit rows: Rows, others: Rows) {
@@ -218,12 +237,48 @@ pub spec fn are_in_use(rows: Rows) -> Bool {
   every label, row in rows { row.label == label and row.has_ranges() }
 }
 
+// Whether they're in use, and have no edges or shares measured yet.
+pub spec fn only_count_ranges(rows: Rows) -> Bool {
+  are_in_use(rows) and every _, row in rows {
+    row.starts == Shifts {} and row.ends == Shifts {} and row.below_share == 0
+  }
+}
+
 pub spec fn LabelRow.has_ranges(self) -> Bool {
   @references != ReferenceCounts {} or @predictions != PredictionCounts {}
 }
 
 pub spec fn row_or_empty(rows: Rows, label: Text) -> LabelRow {
   rows.get(label) else LabelRow { label: "" }
+}
+
+// A row that counts just one outcome.
+spec fn row_of_reference(outcome: ReferenceOutcome) -> LabelRow {
+  LabelRow {
+    label: "",
+    references: ReferenceCounts {
+      correct: Int(outcome is :paired(_, :correct)),
+      loose_edges: Int(outcome is :paired(_, :loose_edges)),
+      wrong_label: Int(outcome is :paired(_, :wrong_label)),
+      wrong_label_and_edges: Int(outcome is :paired(_, :wrong_label_and_edges)),
+      merged: Int(outcome is :merged(_)),
+      missed: Int(outcome is :missed),
+    },
+  }
+}
+
+spec fn row_of_prediction(outcome: PredictionOutcome) -> LabelRow {
+  LabelRow {
+    label: "",
+    predictions: PredictionCounts {
+      correct: Int(outcome is :paired(_, :correct)),
+      loose_edges: Int(outcome is :paired(_, :loose_edges)),
+      wrong_label: Int(outcome is :paired(_, :wrong_label)),
+      wrong_label_and_edges: Int(outcome is :paired(_, :wrong_label_and_edges)),
+      split: Int(outcome is :split(_)),
+      invented: Int(outcome is :invented),
+    },
+  }
 }
 
 pub spec fn ReferenceCounts.are_of(self, outcomes: [ReferenceOutcome]) -> Bool {
@@ -318,6 +373,7 @@ spec fn add_up(a: [LabelRow], b: [LabelRow], sum: [LabelRow]) -> Bool {
     and adds_up(a, b, sum, row => row.ends.exact)
     and adds_up(a, b, sum, row => row.ends.late)
     and adds_up(a, b, sum, row => row.ends.total)
+    and adds_up(a, b, sum, row => row.below_share)
 }
 
 spec fn adds_up(
@@ -352,4 +408,5 @@ pub spec fn is_sum(a: LabelRow, b: LabelRow, sum: LabelRow) -> Bool {
     and sum.ends.exact == a.ends.exact + b.ends.exact
     and sum.ends.late == a.ends.late + b.ends.late
     and sum.ends.total == a.ends.total + b.ends.total
+    and sum.below_share == a.below_share + b.below_share
 }

@@ -31,6 +31,8 @@ pub fn overlap(a: Mark, b: Mark) -> i128 {
 
 // Whether two marks have at least `percent` percent of the units that they cover in common.
 pub fn reaches_share(a: Mark, b: Mark, percent: Int) -> Bool {
+  claim result == not is_below_share(a, b, percent)
+
   common = overlap(a, b)
   100 * common >= percent * (a.length() + b.length() - common)
 }
@@ -137,6 +139,10 @@ spec fn Side.has_open(self, open: [Size], count: Int, point: Point) -> Bool {
 // Whether each of these marks starts at or before a point.
 spec fn Side.have_started(self, indexes: [Size], point: Point) -> Bool {
   every index in indexes { index < @marks.size and @marks[index].from() <= point }
+}
+
+pub spec fn is_below_share(a: Mark, b: Mark, percent: Int) -> Bool {
+  100 * overlap(a, b) < percent * (a.end - a.start + b.end - b.start - overlap(a, b))
 }
 
 // Whether each of `indexes` is one of the others that overlaps a mark.

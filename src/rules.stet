@@ -14,6 +14,7 @@ pub spec data Input {
   tolerance: Int,
   ignore: List<Region>,
   layers: Layers,
+  least_share: Int,
 }
 
 // No other pairing has more overlap within the layers and outside the ignored regions.
@@ -125,7 +126,35 @@ pub spec fn Input.has_right_rows(self, report: Report) -> Bool {
   )
 }
 
+// The pairs that lose their lenient credit are those with loose edges and too small a share, and
+// each counts against its own label.
+pub spec fn Input.has_right_shortfalls(self, report: Report) -> Bool {
+  has_shortfalls_of(
+    report.tally,
+    @references.map(span => span.label),
+    @shortfalls(report.references),
+  )
+}
+
 // The rest are the terms that those rules use.
+
+// For each reference, whether it's in a pair with loose edges that's below the least share.
+pub spec fn Input.shortfalls(self, outcomes: [ReferenceOutcome]) -> List<Bool> {
+  range_list(0, outcomes.size).map(i => {
+    outcomes.get(i) is some(:paired(j, :loose_edges))
+      and 0 <= i < @references.size
+      and j < @predictions.size
+      and 100 * shared_units(@references[i], @predictions[j], @ignore, @layers)
+        < @least_share * covered_units(@references[i], @predictions[j], @ignore)
+  })
+}
+
+pub spec fn has_shortfalls_of(tally: Tally, expected: [Str], shortfalls: [Bool]) -> Bool {
+  tally.below_share == shortfalls.count(is_short => is_short) and every label: Text {
+    tally.row_or_empty(label).below_share
+      == only_for(label, expected, shortfalls, false).count(is_short => is_short)
+  }
+}
 
 // `expected` and `found` are the labels of the references and of the predictions.
 pub spec fn has_rows_of(
@@ -183,6 +212,11 @@ pub spec fn Input.ends_once_cut(self, spans: [Span]) -> List<Int> {
 pub spec fn shared_units(a: Span, b: Span, ignore: [Region], layers: Layers) -> Int {
   if not layers.join(a.label, b.label) { return 0 }
   kept_units(ignore, max(a.start, b.start), min(a.end, b.end))
+}
+
+// How many units that aren't ignored are in either of two ranges that overlap.
+pub spec fn covered_units(a: Span, b: Span, ignore: [Region]) -> Int {
+  kept_units(ignore, min(a.start, b.start), max(a.end, b.end))
 }
 
 // How many units that aren't ignored lie between two edges. It's negative if `to` comes first.

@@ -4,9 +4,9 @@ import ./counts { Counts, Score }
 import ./habits { Shifts }
 import ./label_rows { LabelRow, Rows, add_up_to_counts, add_up_to_shifts, are_in_use }
 import ./macro_average { MacroAverage }
-import ./marks { Mark, reaches_share, shifts }
+import ./marks { Mark, is_below_share, reaches_share, shifts }
 import ./outcomes { PredictionOutcome, ReferenceOutcome, agree }
-import ./rules { edge_shifts, has_rows_of, mistaken_labels, only_for }
+import ./rules { edge_shifts, has_rows_of, has_shortfalls_of, mistaken_labels, only_for }
 
 pub type Tally {
   pub readonly counts: Counts = Counts {},
@@ -27,6 +27,7 @@ pub type Tally {
   claim are_in_use(@by_label)
   claim add_up_to_counts(@by_label.values(), @counts)
   claim add_up_to_shifts(@by_label.values(), @starts, @ends)
+  claim @by_label.values().sum(row => row.below_share) == @below_share <= @counts.loose_edges
 
 // How many references with one label were paired with a prediction that has another.
 pub data Confusion { reference: Text, prediction: Text, count: Int }
@@ -70,6 +71,11 @@ pub fn of_document(
 
   claim result.starts.are_of(starts) and result.ends.are_of(ends)
   claim has_rows_of(result, expected, found, of_references, of_predictions, starts, ends)
+  claim has_shortfalls_of(
+    result,
+    expected,
+    shortfalls(references, predictions, of_references, least_share),
+  )
 
   var tally = Tally {
     counts: counts.of_outcomes(of_references, of_predictions),
@@ -100,6 +106,7 @@ pub fn of_document(
       tally.times_confused(labels) == mistaken[..index].count(each => each == some(labels))
     }
 
+    invariant every label: Text { tally.row_or_empty(label).below_share == 0 }
     invariant tally.starts.are_of(starts[..index]) and tally.ends.are_of(ends[..index])
     invariant every label: Text {
       row = label_rows.row_or_empty(tally.by_label, label)
@@ -109,36 +116,75 @@ pub fn of_document(
         and row.ends.are_of(only_for(label, expected, ends, none)[..index])
     }
 
+    prove every label: Text {
+      only_for(label, expected, starts, none)[index]
+          == (if references[index].label == label { starts[index] } else { none })
+        and only_for(label, expected, ends, none)[index]
+          == (if references[index].label == label { ends[index] } else { none })
+    }
+
     :paired(partner, fit) = outcome else continue
     if fit is :wrong_label | :wrong_label_and_edges {
       tally.confused.increment((references[index].label, predictions[partner].label))
     } else if not split_references.has(index) and not merging_predictions.has(partner) {
       (start, end) = shifts(references[index], predictions[partner])
+      prove starts[index] == some(start) and ends[index] == some(end)
       tally.record_shifts(references[index].label, start, end)
-    }
-
-    // A correct pair keeps its credit at any share, or the lenient score could be below the strict.
-    if fit is :loose_edges
-        and not reaches_share(references[index], predictions[partner], least_share) {
-      tally.record_below_share(references[index].label)
     }
   }
 
+  tally.record_shortfalls(references, predictions, of_references, least_share)
   tally
 }
 
-fn Tally.record_below_share(edit self, label: Str) {
-  @below_share += 1
-  @by_label[label].below_share += 1
+// A correct pair keeps its credit at any share, or the lenient score could be below the strict one.
+fn Tally.record_shortfalls(
+  edit self,
+  references: [Mark],
+  predictions: [Mark],
+  outcomes: [ReferenceOutcome],
+  least_share: Int,
+) {
+  spec expected = references.map(mark => mark.label)
+  spec short = shortfalls(references, predictions, outcomes, least_share)
+
+  proved require references.size == outcomes.size and has_shortfalls_of(self, expected, [])
+  claim has_shortfalls_of(self, expected, short) and @differs_only_in_shortfalls(old self)
+
+  for index, outcome in outcomes {
+    invariant are_in_use(@by_label) and add_up_to_counts(@by_label.values(), @counts)
+    invariant add_up_to_shifts(@by_label.values(), @starts, @ends)
+    invariant @by_label.values().sum(row => row.below_share) == @below_share
+    invariant @differs_only_in_shortfalls(old self)
+    invariant @below_share == short[..index].count(is_short => is_short)
+    invariant every label: Text {
+      @row_or_empty(label).below_share
+        == only_for(label, expected, short, false)[..index].count(is_short => is_short)
+    }
+
+    prove every label: Text {
+      only_for(label, expected, short, false)[..index + 1].count(is_short => is_short)
+        == only_for(label, expected, short, false)[..index].count(is_short => is_short)
+          + Int(references[index].label == label and short[index])
+    }
+
+    :paired(partner, :loose_edges) = outcome else continue
+    if not reaches_share(references[index], predictions[partner], least_share) {
+      @below_share += 1
+      @by_label[references[index].label].below_share += 1
+    }
+  }
 }
 
 fn Tally.record_shifts(edit self, label: Str, start: i128, end: i128) {
   claim @counts == old @counts and identical(@confused, old @confused)
+  claim @below_share == old @below_share
   claim @starts.is_one_more(old @starts, start) and @ends.is_one_more(old @ends, end)
   claim every each: Text {
     (row, before) = (@row_or_empty(each), (old self).row_or_empty(each))
     row.references == before.references
       and row.predictions == before.predictions
+      and row.below_share == before.below_share
       and if each == label {
         row.starts.is_one_more(before.starts, start) and row.ends.is_one_more(before.ends, end)
       } else {
@@ -187,6 +233,7 @@ pub fn Tally.rows(self) -> List<LabelRow> {
   }
 
   claim add_up_to_counts(result, @counts) and add_up_to_shifts(result, @starts, @ends)
+  claim result.sum(row => row.below_share) == @below_share
 
   var rows = @by_label.values()
   rows.sort_by(row => row.label[..])
@@ -245,4 +292,33 @@ pub spec fn Tally.times_confused(self, labels: (Text, Text)) -> Int { @confused.
 // A label's row, or one that counts nothing if it has none.
 pub spec fn Tally.row_or_empty(self, label: Text) -> LabelRow {
   label_rows.row_or_empty(@by_label, label)
+}
+
+spec fn Tally.differs_only_in_shortfalls(self, other: Tally) -> Bool {
+  @counts == other.counts
+    and @starts == other.starts
+    and @ends == other.ends
+    and identical(@confused, other.confused)
+    and every label: Text {
+      (row, before) = (@row_or_empty(label), other.row_or_empty(label))
+      row.references == before.references
+        and row.predictions == before.predictions
+        and row.starts == before.starts
+        and row.ends == before.ends
+    }
+}
+
+// For each reference, whether it's in a pair with loose edges that's below the least share.
+pub spec fn shortfalls(
+  references: [Mark],
+  predictions: [Mark],
+  outcomes: [ReferenceOutcome],
+  least_share: Int,
+) -> List<Bool> {
+  range_list(0, outcomes.size).map(i => {
+    outcomes.get(i) is some(:paired(j, :loose_edges))
+      and 0 <= i < references.size
+      and j < predictions.size
+      and is_below_share(references[i], predictions[j], least_share)
+  })
 }

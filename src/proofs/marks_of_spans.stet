@@ -2,10 +2,13 @@
 import ../../stretches { Span }
 import ../ignored { Region, kept_units, position_once_cut }
 import ../layers { Layers }
-import ../marks { Mark, overlap }
+import ../marks { Mark, is_below_share, overlap }
 import ../optimal { is_best, total_overlap }
-import ../outcomes { amounts_beyond }
-import ../rules { shared_units, shares_most, shift, total_shared, units_beyond }
+import ../outcomes { ReferenceOutcome, amounts_beyond }
+import ../rules {
+  Input, covered_units, shared_units, shares_most, shift, total_shared, units_beyond,
+}
+import ../tally { shortfalls }
 
 pub spec fn is_mark_of(mark: Mark, span: Span, ignore: [Region]) -> Bool {
   mark.start == position_once_cut(ignore, span.start)
@@ -132,6 +135,55 @@ pub proof fn leftovers_measure_the_same(
   prove every from: Int {
     every to: Int {
       position_once_cut(ignore, to) - position_once_cut(ignore, from) == shift(from, to, ignore)
+    }
+  }
+}
+
+proof fn pair_covers_the_same(a: Mark, b: Mark, this: Span, that: Span, ignore: [Region]) {
+  require is_mark_of(a, this, ignore), is_mark_of(b, that, ignore), overlap(a, b) > 0
+  claim a.end - a.start + b.end - b.start - overlap(a, b) == covered_units(this, that, ignore)
+}
+
+pub proof fn shares_measure_the_same(
+  expected: [Mark],
+  found: [Mark],
+  input: Input,
+  outcomes: [ReferenceOutcome],
+) {
+  require are_marks_of(expected, input.references, input.ignore)
+  require are_marks_of(found, input.predictions, input.ignore)
+  require keep_to(expected, found, input.layers), outcomes.size == expected.size
+  require every i, outcome in outcomes {
+    if outcome is :paired(j, _) { j < found.size and overlap(expected[i], found[j]) > 0 }
+  }
+
+  claim shortfalls(expected, found, outcomes, input.least_share) == input.shortfalls(outcomes)
+
+  prove every i, outcome in outcomes {
+    if outcome is :paired(j, _) {
+      is_below_share(expected[i], found[j], input.least_share)
+        == (100
+            * shared_units(input.references[i], input.predictions[j], input.ignore, input.layers)
+          < input.least_share
+            * covered_units(input.references[i], input.predictions[j], input.ignore))
+    }
+  } by {
+    if outcome is :paired(j, _) {
+      pair_measures_the_same(
+        expected[i],
+        found[j],
+        input.references[i],
+        input.predictions[j],
+        input.ignore,
+        input.layers,
+      )
+      pair_covers_the_same(
+        expected[i],
+        found[j],
+        input.references[i],
+        input.predictions[j],
+        input.ignore,
+      )
     }
   }
 }
