@@ -1,6 +1,9 @@
 // Laws about several calls. This file is only here for its proofs, and users can't import it.
 import ./src/label_rows { is_sum }
 import ./src/macro_average { are_in_order, more_hits_never_lower_it }
+import ./src/proofs/raised_share {
+  has_no_fewer_shortfalls, more_fall_short_of_more, nothing_falls_short_of_zero, rows_line_up,
+}
 import ./src/rules { Input }
 import ./stretches { Counts, LabelRow, Layers, Score, Shifts, Span, Region, Tally, compare }
 
@@ -102,6 +105,100 @@ pub proof fn scores_follow_from_outcomes(
       and report.tally.strict().predictions
         == predictions.size - report.predictions.count(each => each is :ignored)
   }
+}
+
+// With no least share, every pair with the right label earns lenient credit.
+pub proof fn nothing_is_below_a_share_of_zero(
+  references: [Span],
+  predictions: [Span],
+  tolerance: Int,
+  ignore: [Region],
+  layers: Layers,
+) {
+  claim if compare(references, predictions, tolerance, ignore, layers) returns report {
+    report.tally.below_share == 0
+      and every label: Text { report.tally.row_or_empty(label).below_share == 0 }
+  }
+
+  if compare(references, predictions, tolerance, ignore, layers) returns report {
+    nothing_falls_short_of_zero(
+      Input { references, predictions, tolerance, ignore, layers, least_share: 0 },
+      report,
+    )
+  }
+}
+
+// Raising the least share changes no outcome, count, shift or confusion, and wins no pair credit.
+pub proof fn a_higher_share_only_adds_shortfalls(
+  references: [Span],
+  predictions: [Span],
+  tolerance: Int,
+  ignore: [Region],
+  layers: Layers,
+  least_share: Int,
+  raised: Int,
+) {
+  require least_share <= raised
+
+  spec input = Input { references, predictions, tolerance, ignore, layers, least_share }
+
+  claim if compare(references, predictions, tolerance, ignore, layers, least_share) returns before {
+    if compare(references, predictions, tolerance, ignore, layers, raised) returns after {
+      before.references == after.references
+        and before.predictions == after.predictions
+        and before.tally.differs_only_in_shortfalls(after.tally)
+        and has_no_fewer_shortfalls(before.tally, after.tally)
+    }
+  }
+
+  if compare(references, predictions, tolerance, ignore, layers, least_share) returns before {
+    if compare(references, predictions, tolerance, ignore, layers, raised) returns after {
+      more_fall_short_of_more(input, raised, before, after)
+    }
+  }
+}
+
+// So it leaves each strict score as it was, and raises no lenient one, even after rounding.
+pub proof fn shortfalls_only_lower_lenient_scores(before: Tally, after: Tally) {
+  require before.differs_only_in_shortfalls(after), has_no_fewer_shortfalls(before, after)
+  claim after.strict() == before.strict() and is_no_higher(after.lenient(), before.lenient())
+  claim every label: Text {
+    (old_row, row) = (before.row_or_empty(label), after.row_or_empty(label))
+    row.strict() == old_row.strict() and is_no_higher(row.lenient(), old_row.lenient())
+  }
+
+  claim identical(after.strict_macro(), before.strict_macro())
+  claim are_in_order(after.lenient_macro(), before.lenient_macro())
+
+  fewer_hits_score_no_higher(after.lenient(), before.lenient())
+  prove every label: Text {
+    is_no_higher(after.row_or_empty(label).lenient(), before.row_or_empty(label).lenient())
+  } by {
+    fewer_hits_score_no_higher(
+      after.row_or_empty(label).lenient(),
+      before.row_or_empty(label).lenient(),
+    )
+  }
+
+  rows_line_up(before, after)
+  prove after.rows().map(row => row.strict()) == before.rows().map(row => row.strict())
+  more_hits_never_lower_it(
+    after.rows().map(row => row.lenient()),
+    before.rows().map(row => row.lenient()),
+  )
+}
+
+proof fn fewer_hits_score_no_higher(low: Score, high: Score) {
+  require 0 <= low.hits <= high.hits
+  require 0 <= low.references == high.references, 0 <= low.predictions == high.predictions
+  claim is_no_higher(low, high)
+}
+
+spec fn is_no_higher(low: Score, high: Score) -> Bool {
+  low.hits <= high.hits
+    and is_at_most(low.precision(), high.precision())
+    and is_at_most(low.recall(), high.recall())
+    and is_at_most(low.f1(), high.f1())
 }
 
 // `Tally.rows` claims the same of their counts and shifts.

@@ -294,11 +294,12 @@ pub spec fn Tally.row_or_empty(self, label: Text) -> LabelRow {
   label_rows.row_or_empty(@by_label, label)
 }
 
-spec fn Tally.differs_only_in_shortfalls(self, other: Tally) -> Bool {
+// Whether two tallies have the same counts, shifts and confusions, and so do their rows.
+pub spec fn Tally.differs_only_in_shortfalls(self, other: Tally) -> Bool {
   @counts == other.counts
     and @starts == other.starts
     and @ends == other.ends
-    and identical(@confused, other.confused)
+    and (every labels: (Text, Text) { @times_confused(labels) == other.times_confused(labels) })
     and every label: Text {
       (row, before) = (@row_or_empty(label), other.row_or_empty(label))
       row.references == before.references
