@@ -171,14 +171,6 @@ pub proof fn shortfalls_only_lower_lenient_scores(before: Tally, after: Tally) {
   claim are_in_order(after.lenient_macro(), before.lenient_macro())
 
   fewer_hits_score_no_higher(after.lenient(), before.lenient())
-  prove every label: Text {
-    is_no_higher(after.row_or_empty(label).lenient(), before.row_or_empty(label).lenient())
-  } by {
-    fewer_hits_score_no_higher(
-      after.row_or_empty(label).lenient(),
-      before.row_or_empty(label).lenient(),
-    )
-  }
 
   rows_line_up(before, after)
   prove after.rows().map(row => row.strict()) == before.rows().map(row => row.strict())

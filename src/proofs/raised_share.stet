@@ -39,10 +39,6 @@ pub proof fn more_fall_short_of_more(input: Input, raised: Int, before: Report, 
 
   claim has_no_fewer_shortfalls(before.tally, after.tally)
 
-  prove every i, is_short in few {
-    if is_short { many[i] }
-  }
-
   counts_keep_order(few, many)
   prove every label: Text {
     before.tally.row_or_empty(label).below_share <= after.tally.row_or_empty(label).below_share
@@ -68,10 +64,7 @@ proof fn sorted_rows_line_up(a: [LabelRow], b: [LabelRow]) {
   decreases a.size
   claim a.size == b.size and every i, row in a { row.label == b[i].label }
 
-  if a.size > 0 {
-    prove b.size > 0 and a[a.size - 1].label == b[b.size - 1].label
-    sorted_rows_line_up(a[..a.size - 1], b[..b.size - 1])
-  }
+  if a.size > 0 { sorted_rows_line_up(a[..a.size - 1], b[..b.size - 1]) }
 }
 
 pub proof fn rows_line_up(a: Tally, b: Tally) {
