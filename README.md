@@ -32,12 +32,12 @@ fn main() {
 demo/main.stet is a longer example, which lists a name tagger's mistakes. demo/expected.txt is what it prints.
 
 ## What goes in
-A `Span` runs from `start` up to but not including `end`. Positions are any Ints, in a unit of your choice, so turn seconds into milliseconds or samples. Spans may be in any order, and may overlap or nest. Labels have to match exactly, including their case. The tolerance, the ignored regions and the layers can be left out.
+A `Span` runs from `start` up to but not including `end`. Positions are any Ints, in a unit of your choice, so turn seconds into milliseconds or samples. Spans may be in any order, and may overlap or nest. Labels have to match exactly, including their case. The tolerance, the ignored regions, the layers and the least share can be left out.
 
-`compare` fails with `InvalidInput` for a negative tolerance, a span that doesn't end after it starts, a region that ends before it starts, or a label that's in two groups.
+`compare` fails with `InvalidInput` for a negative tolerance, a span that doesn't end after it starts, a region that ends before it starts, a label that's in two groups, or a least share that isn't from 0 to 100.
 
 ## How ranges are judged
-Ranges that overlap in the same layer are paired one to one, whatever their labels, for the greatest total overlap. A tie goes to the pairing with more correct pairs, then more right labels, then closer edges, then more ranges left over as `ignored`. Pairings that still tie have the same overall scores, though they may credit different labels. Ranges that don't overlap are never paired, even within the tolerance.
+Ranges that overlap in the same layer are paired one to one, whatever their labels, for the greatest total overlap. A tie goes to the pairing with more correct pairs, then more right labels, then closer edges, then more ranges left over as `ignored`. A tie that remains may decide which label gets a hit, and whether a pair reaches the least share, but it always falls the same way for the same ranges. It never changes the overall strict score, or the overall lenient one without a least share. Ranges that don't overlap are never paired, even within the tolerance.
 
 `report.references` and `report.predictions` have an outcome for each range, in the order that you gave them. That order doesn't change what becomes of a range, except that exact repeats get their outcomes in turn.
 
@@ -70,6 +70,15 @@ Ranges in different layers are never paired, and never make each other merged or
 
 A group may be empty, repeat a label or have one that no range has. `of_groups` reads the whole list, so call it once, and pass its result for each document.
 
+## A least share of overlap
+By default, any touch with the right label earns lenient credit. To score "at 50% overlap", pass `least_share: 50` to `compare`. It's a whole percentage from 0 to 100.
+
+A pair's share is its overlap divided by the length that its two ranges cover together (intersection over union), both without the ignored regions. The pieces of a split aren't added together. A pair with `loose_edges` only earns lenient credit if its share is at least the least share, with no rounding, so 0..2 for 0..3 earns it at 66 and not at 67. One that falls short keeps its outcome, and still counts among the references and predictions.
+
+A `correct` pair earns lenient credit whatever its share, so that the lenient score is never below the strict one. That only matters with a tolerance: at 2, the prediction 2..6 is correct for 0..4, and is a lenient hit even at 100.
+
+The least share applies in every layer, to the lenient score of the tally, of each label and of the macro average, and changes no other result. Adding tallies sums their hits, each as it was earned under its own least share. The summary doesn't say what the least share was.
+
 ## What comes out
 `report.tally` is one document's `Tally`, and `add` sums them.
 
@@ -77,14 +86,15 @@ A group may be empty, repeat a label or have one that no range has. `of_groups` 
 |-|-|
 | `counts` | The number in each category. |
 | `strict()` | A score that credits `correct` pairs. Its `precision()`, `recall()` and `f1()` are out of all the ranges that aren't ignored, and are none if there's nothing to divide by. |
-| `lenient()` | The same, but it also credits `loose_edges`. |
+| `lenient()` | The same, but it also credits the pairs with `loose_edges` that reach the least share. |
+| `below_share` | How many pairs with `loose_edges` didn't reach it. |
 | `confusions()` | How often each label was taken for another, commonest first. |
 | `starts`, `ends` | How many edges were `early`, `exact` and `late`, their `mean()` shift, and any `habit()`. |
 | `rows()` | A `LabelRow` for each label that has a range that isn't `ignored`, in the order of the labels' bytes. |
 | `row(label)` | One label's row, or none. |
 | `strict_macro()`, `lenient_macro()` | The `precision`, `recall` and `f1`, each as its plain mean over the rows, where a figure with nothing to divide by counts as zero. It's none if there are no rows. |
 
-A row has its `label`, how many of its `references` and its `predictions` are in each category but `ignored`, and its own `strict()`, `lenient()`, `starts` and `ends`. A range counts under its own label, so a wrongly labeled pair is a reference in one row and a prediction in another. The summary's last table has each row's scores, and the macro average.
+A row has its `label`, how many of its `references` and its `predictions` are in each category but `ignored`, and its own `strict()`, `lenient()`, `below_share`, `starts` and `ends`. A range counts under its own label, so a wrongly labeled pair is a reference in one row and a prediction in another. The summary's last table has each row's scores, and the macro average.
 
 Edges are measured on pairs that have the right label and aren't part of a split or a merge, and a shift within the tolerance counts too. There's a habit when the early and late counts differ by more than twice the square root of their sum, as with 5 to 0 or 61 to 39. That says which way the errors lean, so look at `exact` to see how common they are.
 
@@ -102,9 +112,11 @@ Proved of a document:
 - Given the pairs, the remaining leftovers are `merged` or `split` just when the rule above says so of their own layer, and name a range in it that covers most of them beyond its own partner.
 - The confused labels, and the counts and totals of the edge shifts, are those of the pairs. `confusions()` lists each one once, commonest first.
 - A label has a row just when one of its ranges isn't `ignored`, and the row's counts and edge shifts are those of its own ranges. `rows()` lists each row once, in order.
+- `below_share`, in the tally and in each row, counts just its pairs with `loose_edges` whose share is below the least share. At 0 there are none.
+- The least share changes no pairing, outcome, category's count, confusion, edge shift or strict score, and raising it never raises a lenient score, even after rounding. That holds for the tally, each label and the macro average.
 
 Proved of scores and totals:
-- Strict hits are the `correct` pairs, and lenient hits add those with `loose_edges`. Both are out of the ranges that aren't `ignored`.
+- Strict hits are the `correct` pairs, and lenient hits add those with `loose_edges` that reach the least share. Both are out of the ranges that aren't `ignored`.
 - Precision, recall and F1 are those counts divided, and the lenient ones are never below the strict ones, even after rounding. Nor are they for any label, or in the macro average.
 - The rows add up to the tally's own counts, hits and edge shifts, leaving aside what's ignored.
 - A habit is always the commoner of the two errors. If an edge only errs one way, there's a habit just when it has done so five times or more.
@@ -116,7 +128,7 @@ The solver that chooses the pairs is only proved to pair ranges that overlap. Th
 
 Only tested:
 - Ties between pairings, against a plain version that tries every pairing, and ties between the ranges that a merge or a split could name.
-- That neither overall score depends on how a remaining tie falls.
+- That, without a least share, neither overall score depends on how a remaining tie falls.
 - That each layer gets just the outcomes that it would get alone, ties included.
 - That the order of the input changes neither the tally nor any range's outcome.
 - That adding a wholly ignored range, or putting more units inside an ignored region, leaves the other outcomes as they were.
