@@ -102,37 +102,40 @@ Edges are measured on pairs that have the right label and aren't part of a split
 A document with a million ranges on each side takes a second or two and under a gigabyte, whether they're apart or end to end. So it does with 100,000 labels, as one document or added up from many, or about 5 s if the ranges are in random order and the labels are long. Overlaps across layers cost nothing. Piles within a layer are slower, up to the cube of their depth. With ten ranges over every position, a million on each side take about 10 s. If all the ranges overlap each other, 900 on each side can take 4 s, and 3,000 about two minutes. Memory grows with the number of overlaps. test/large.stet times these shapes.
 
 ## What's proved
-The proofs cover every call that returns. They measure overlaps and distances by counting the units that aren't ignored, one at a time, so they cover the cutting out of regions too. The claims are on `compare`, in src/rules.stet, in src/tally.stet and in proved.stet.
+The proofs cover every call that returns, and include the cutting out of ignored regions. The claims are on `compare`, in src/rules.stet, in src/tally.stet and in proved.stet.
 
 Proved of a document:
 - `compare` refuses just the input that's listed above. If it names a label, that's the first one that an earlier group has.
 - Every range gets one outcome, and each count is the number of outcomes in its category.
-- The two ranges of a pair are in the same layer and share a unit that isn't ignored, and their fit follows from their labels and edges as in the table.
+- The two ranges of a pair are in the same layer, and overlap outside the ignored regions. Their outcome follows from their labels and edges, as in the table.
 - A range that's wholly inside the ignored regions is `ignored`, so it's in no pair and no score. Any other leftover is `ignored` just when the table says so.
-- Given the pairs, the remaining leftovers are `merged` or `split` just when the rule above says so of their own layer, and name a range in it that covers most of them beyond its own partner.
-- The confused labels, and the counts and totals of the edge shifts, are those of the pairs. `confusions()` lists each one once, commonest first.
+- A leftover is `merged` or `split` just when the rule above says so. It names a range in its own layer, and no other covers more of it by that rule.
+- The confused labels and the edge shifts are counted rightly from the pairs that were chosen. `confusions()` lists each confusion once, commonest first.
 - A label has a row just when one of its ranges isn't `ignored`, and the row's counts and edge shifts are those of its own ranges. `rows()` lists each row once, in order.
 - `below_share`, in the tally and in each row, counts just its pairs with `loose_edges` whose share is below the least share. At 0 there are none.
 - The least share changes no pairing, outcome, category's count, confusion, edge shift or strict score, and raising it never raises a lenient score, even after rounding. That holds for the tally, each label and the macro average.
 
 Proved of scores and totals:
-- Strict hits are the `correct` pairs, and lenient hits add those with `loose_edges` that reach the least share. Both are out of the ranges that aren't `ignored`.
-- Precision, recall and F1 are those counts divided, and the lenient ones are never below the strict ones, even after rounding. Nor are they for any label, or in the macro average.
+- The overall strict hits are the `correct` pairs, and the lenient hits add those with `loose_edges` that reach the least share. Both are out of the ranges that aren't `ignored`.
+- Precision, recall and F1 follow from a score's hits and totals by the usual formulas.
+- A lenient score is never below the strict one, even after rounding. That holds for the tally, each label and the macro average.
 - The rows add up to the tally's own counts, hits and edge shifts, leaving aside what's ignored.
-- A habit is always the commoner of the two errors. If an edge only errs one way, there's a habit just when it has done so five times or more.
+- A habit is `early` only if more of the measured edges were early than late, and the reverse for `late`. If they only err one way, there's a habit just when five or more do.
 - A new `Tally` is empty, and `add` sums each category's count, each score's hits and totals, the edge shifts, the confused labels and each label's row.
 
-The solver that chooses the pairs is only proved to pair ranges that overlap. The rest of its answer is checked on every call, by a check that's proved to let no wrong answer through. A failure would be a bug in this package, and panics:
-- No range is in two pairs, so one long prediction never earns credit for several references. It follows that the counts add up to the number of references and to the number of predictions, and that hits are never more than either.
+Two rules about the choice of pairs aren't proved, but are checked on every call. The check is proved to catch any breach of them, which would be a bug in this package, and then panics:
+- No range is in two pairs, so one long prediction never earns credit for several references. It follows that the counts add up to the number of references and to the number of predictions, and that the overall hits are never more than either.
 - No other pairing that keeps to the layers has a greater total overlap outside the ignored regions.
 
 Only tested:
-- Ties between pairings, against a plain version that tries every pairing, and ties between the ranges that a merge or a split could name.
-- That, without a least share, neither overall score depends on how a remaining tie falls.
+- Which pairing is chosen when several have the greatest overlap. That choice can change the scores, the confusions and a habit.
+- That, without a least share, neither overall score depends on a tie that remains after the tie-breaks.
+- Which range a merge or a split names when several tie.
 - That each layer gets just the outcomes that it would get alone, ties included.
 - That the order of the input changes neither the tally nor any range's outcome.
-- That adding a wholly ignored range, or putting more units inside an ignored region, leaves the other outcomes as they were.
+- That adding a wholly ignored range, or inserting more text inside an ignored region, leaves the other outcomes as they were.
 - That two documents' tallies add up to what one joined document gives.
-- That the macro figures are the means of the rows' figures.
-- `mean()`, how large a lead makes a habit when an edge errs both ways, the order of confusions with the same count, the summary, and which of several bad inputs is refused.
+- That a label's scores follow from its row's counts, and that the macro figures are the means of those scores.
+- Which reason and index a refusal gives.
+- `mean()`, how large a lead makes a habit when an edge errs both ways, the order of confusions with the same count, and the summary.
 - That `compare` ends without a panic, including at both ends of the Ints, and its speed.
