@@ -26,3 +26,31 @@ test "splits, merges and wrong labels say nothing about edges" {
   expect report.tally.counts.loose_edges == 2
   expect report.tally.starts == Shifts {} and report.tally.ends == Shifts {}
 }
+
+fn times(count: Int, one: Tally) -> Tally {
+  var total = Tally()
+  for _ in 0..count { total.add(one) }
+  total
+}
+
+test "a late end counts even though it grazes a reference that wasn't found" {
+  references = [span(0, 100, "speech"), span(100, 200, "music")]
+  var total = times(95, compare(references, [span(0, 101, "speech")]).tally)
+  total.add(times(5, compare(references, [span(0, 99, "speech")]).tally))
+
+  expect total.ends.habit() == :late and total.ends.mean() == 0.9
+  expect total.ends == Shifts { early: 5, late: 95, total: 90 }
+  expect total.starts == Shifts { exact: 100 }
+  expect total.row("speech")?.starts == total.starts and total.row("speech")?.ends == total.ends
+  expect total.counts.merged == 95 and total.counts.missed == 5
+}
+
+test "an early end counts even though the next prediction grazes the reference" {
+  references = [span(0, 100, "speech")]
+  var total = times(95, compare(references, [span(0, 99, "speech"), span(99, 200, "music")]).tally)
+  total.add(times(5, compare(references, [span(0, 101, "speech"), span(101, 200, "music")]).tally))
+
+  expect total.ends.habit() == :early and total.ends.mean() == -0.9
+  expect total.ends == Shifts { early: 95, late: 5, total: -90 }
+  expect total.counts.split == 95 and total.counts.invented == 5
+}
