@@ -1,4 +1,4 @@
-import stretches { Shifts, Tally, compare }
+import stretches { Shifts, Span, Tally, compare }
 import ./helpers { span }
 
 test "a habit shows over several documents, even within the tolerance" {
@@ -53,4 +53,42 @@ test "an early end counts even though the next prediction grazes the reference" 
   expect total.ends.habit() == :early and total.ends.mean() == -0.9
   expect total.ends == Shifts { early: 95, late: 5, total: -90 }
   expect total.counts.split == 95 and total.counts.invented == 5
+}
+
+fn expect_nothing_measured(tally: Tally) {
+  for edge in [tally.starts, tally.ends] {
+    expect edge == Shifts {} and edge.mean() is none and edge.habit() is none
+  }
+}
+
+test "a tie between two predictions doesn't make a habit" {
+  predictions =
+    each([span(9, 19), span(11, 21)], [span(9, 21), span(11, 19)], [span(9, 21), span(11, 19, "b")])
+
+  total = times(5, compare([span(10, 20)], predictions, tolerance: 1).tally)
+  expect total.counts.correct == 5 and total.counts.invented == 5
+  expect_nothing_measured(total)
+}
+
+// Ranges of ten units, end to end.
+fn frames(count: Size, from: Int) -> List<Span> {
+  List.filled_by(count, i => span(from + 10 * i, from + 10 * i + 10))
+}
+
+test "nor do predictions that evenly straddle the references" {
+  expect_nothing_measured(compare(frames(1000, 0), frames(1001, -5)).tally)
+  expect_nothing_measured(compare(frames(2, 0), frames(2, 5)).tally)
+}
+
+test "an uneven straddle is measured" {
+  tally = compare(frames(1000, 0), frames(1000, 4)).tally
+  for edge in [tally.starts, tally.ends] {
+    expect edge == Shifts { late: 1000, total: 4000 }
+    expect edge.mean() == 4.0 and edge.habit() == :late
+  }
+}
+
+test "so is an even one, if the labels say which range was meant" {
+  tally = compare([span(0, 10), span(10, 20, "b")], [span(5, 15), span(15, 25, "b")]).tally
+  expect tally.starts == Shifts { late: 2, total: 10 } and tally.ends == tally.starts
 }
