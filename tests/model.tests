@@ -3,8 +3,9 @@
 import random
 import stretches {
   Fit, LabelRow, Layers, MacroAverage, PredictionCounts, ReferenceCounts, Region, Report, Score,
-  Shifts, Span, compare, summary,
+  Span, compare, summary,
 }
+import ./helpers { shifts_of }
 
 const page_size = 24
 const labels: List<Text> = ["a", "b", "c", "d"]
@@ -261,15 +262,6 @@ test "each leftover is in the right category" (seed: u64) {
       }
     }
   })
-}
-
-fn shifts_of(amounts: [Int]) -> Shifts {
-  Shifts {
-    early: amounts.count(amount => amount < 0),
-    exact: amounts.count(amount => amount == 0),
-    late: amounts.count(amount => amount > 0),
-    total: amounts.sum(),
-  }
 }
 
 fn Document.measured_pairs(self, report: Report) -> List<Pair> {
