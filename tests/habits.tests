@@ -1,4 +1,4 @@
-import stretches { Shifts, Span, Tally, compare }
+import stretches { Region, Shifts, Span, Tally, compare }
 import ./helpers { span }
 
 test "a habit shows over several documents, even within the tolerance" {
@@ -91,4 +91,48 @@ test "an uneven straddle is measured" {
 test "so is an even one, if the labels say which range was meant" {
   tally = compare([span(0, 10), span(10, 20, "b")], [span(5, 15), span(15, 25, "b")]).tally
   expect tally.starts == Shifts { late: 2, total: 10 } and tally.ends == tally.starts
+}
+
+fn expect_one_late_end(tally: Tally, shift: Int) {
+  expect tally.starts == Shifts { exact: 1 } and tally.ends == Shifts { late: 1, total: shift }
+  expect tally.row("a")?.starts == tally.starts and tally.row("a")?.ends == tally.ends
+}
+
+test "a leftover is a rival once half of it is overlapped" {
+  under_half = compare([span(0, 100), span(100, 110)], [span(0, 104)]).tally
+  half = compare([span(0, 100), span(100, 110)], [span(0, 105)]).tally
+  nearly_half = compare([span(0, 100), span(100, 111)], [span(0, 105)]).tally
+  expect_one_late_end(under_half, 4)
+  expect_nothing_measured(half)
+  expect_one_late_end(nearly_half, 5)
+  expect [under_half, half, nearly_half].all(tally => tally.counts.merged == 1)
+
+  expect_nothing_measured(compare([span(0, 100)], [span(0, 80), span(85, 100)]).tally)
+}
+
+test "a rival's length leaves out what's ignored" {
+  ignore = [Region { start: 110, end: 200 }]
+  expect_nothing_measured(compare([span(0, 100), span(100, 200)], [span(0, 105)], 0, ignore).tally)
+}
+
+test "an ignored range is never a rival" {
+  ignore = [Region { start: 40, end: 50 }]
+  report = compare([span(0, 100)], [span(0, 101), span(39, 50), span(42, 48)], 1, ignore)
+  expect report.predictions == [:paired(0, :correct), :ignored, :ignored]
+  expect_one_late_end(report.tally, 1)
+}
+
+test "a nested leftover is a rival, unless it's in another layer" {
+  references = [span(0, 100), span(20, 40, "b")]
+  together = compare(references, [span(0, 101)])
+  expect together.references[1] == :missed
+  expect_nothing_measured(together.tally)
+  expect_one_late_end(compare(references, [span(0, 101)], layers: :per_label).tally, 1)
+}
+
+test "rivals are judged exactly at both ends of the Ints" {
+  (lowest, highest) = (Int.min_value(), Int.max_value())
+  expect_one_late_end(compare([span(lowest, 0), span(0, highest)], [span(lowest, 1)]).tally, 1)
+  halves = [span(lowest, 1), span(1, highest)]
+  expect_nothing_measured(compare([span(lowest, highest)], halves).tally)
 }

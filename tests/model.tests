@@ -264,11 +264,33 @@ test "each leftover is in the right category" (seed: u64) {
   })
 }
 
+// Whether `other` is a rival of `paired`, which is on the same side, for its partner.
+fn Document.is_rival(self, other: Span, is_left_over: Bool, paired: Span, partner: Span) -> Bool {
+  inside = @common(other, partner).size
+  outside = @units(other.start, other.end).size - inside
+  is_tied = other.label == paired.label and inside == @common(paired, partner).size
+  inside > 0 and ((is_left_over and inside >= outside) or is_tied)
+}
+
+fn Document.has_rival(self, report: Report, pair: Pair) -> Bool {
+  for i, outcome in report.references {
+    if i == pair.at.0 or outcome is :ignored { continue }
+    is_left_over = outcome is :merged(_) | :missed
+    if @is_rival(@references[i], is_left_over, pair.reference, pair.prediction) { return true }
+  }
+
+  for j, outcome in report.predictions {
+    if j == pair.at.1 or outcome is :ignored { continue }
+    is_left_over = outcome is :split(_) | :invented
+    if @is_rival(@predictions[j], is_left_over, pair.prediction, pair.reference) { return true }
+  }
+
+  false
+}
+
 fn Document.measured_pairs(self, report: Report) -> List<Pair> {
   @pairs(report).filter(pair => {
-    pair.reference.label == pair.prediction.label
-      and not report.predictions.has(:split(pair.at.0))
-      and not report.references.has(:merged(pair.at.1))
+    pair.reference.label == pair.prediction.label and not @has_rival(report, pair)
   })
 }
 
