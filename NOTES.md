@@ -16,6 +16,8 @@
 10. The labels' rows add up to the tally's own counts, hits and edge shifts, leaving aside what's ignored.
 11. The least share never changes a pairing, an outcome, a category's count, a confusion, an edge shift or a strict score.
 12. Raising the least share never raises a lenient score.
+13. A pair with the right label has both edges measured just when it has no rival, as README.md defines one, in the tally and in its label's row.
+14. Rivals only affect the edge shifts, with their means and habits, and never a pairing, an outcome, a category's count, a confusion or a score.
 
 ## Other rules
 - If several pairs could have merged or split a leftover, its outcome names the one that covers most of it beyond its own partner, and then the one that starts first.

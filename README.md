@@ -96,7 +96,16 @@ The least share applies in every layer, to the lenient score of the tally, of ea
 
 A row has its `label`, how many of its `references` and its `predictions` are in each category but `ignored`, and its own `strict()`, `lenient()`, `below_share`, `starts` and `ends`. A range counts under its own label, so a wrongly labeled pair is a reference in one row and a prediction in another. The summary's last table has each row's scores, and the macro average.
 
-Edges are measured on pairs that have the right label and aren't part of a split or a merge, and a shift within the tolerance counts too. There's a habit when the early and late counts differ by more than twice the square root of their sum, as with 5 to 0 or 61 to 39. That says which way the errors lean, so look at `exact` to see how common they are.
+## Edges and habits
+A pair with the right label has both edges measured, unless it has a rival, and then neither. A rival is another prediction that overlaps the pair's reference, or another reference that overlaps the pair's prediction, where either:
+- it's left over, with any label, and that overlap is at least half of its own length; or
+- it has the pair's label, paired or not, and that overlap is exactly as long as the pair's own.
+
+Lengths leave out the ignored regions, and are compared exactly. A range that's `ignored`, or in another layer, is never a rival. So against the references 0..100 and 100..110, the prediction 0..104 ends 4 late, and 0..105 isn't measured.
+
+A shift within the tolerance counts too. There's a habit when the early and late counts differ by more than twice the square root of their sum, as with 5 to 0 or 61 to 39. That says which way the errors lean, so look at `exact` to see how common they are.
+
+A habit speaks only of the measured pairs. It can still mislead where ranges nest, or edges are off by about half a range.
 
 ## Speed
 A document with a million ranges on each side takes a second or two and under a gigabyte, whether they're apart or end to end. So it does with 100,000 labels, as one document or added up from many, or about 5 s if the ranges are in random order and the labels are long. Overlaps across layers cost nothing. Piles within a layer are slower, up to the cube of their depth. With ten ranges over every position, a million on each side take about 10 s. If all the ranges overlap each other, 900 on each side can take 4 s, and 3,000 about two minutes. Memory grows with the number of overlaps. test/large.stet times these shapes.

@@ -9,13 +9,14 @@ import ./src/ignored { Ignored, is_all_ignored, is_nearly_ignored }
 import ./src/label_rows
 import ./src/layers as layering
 import ./src/macro_average
-import ./src/marks { Mark, Side }
+import ./src/marks { Mark, Neighbors, Side }
 import ./src/outcomes
 import ./src/pairing
 import ./src/proofs/marks_of_spans {
   are_marks_of, best_pairing_shares_most, leftovers_measure_the_same, pairs_measure_the_same,
   shares_measure_the_same,
 }
+import ./src/rivals
 import ./src/rules
 import ./src/summary as tables
 import ./src/tally
@@ -150,10 +151,13 @@ pub fn compare(
     j => edges(predictions[j]),
   )
   pairs = pairing.pair(expected, found, tolerance)
-  of_references = outcomes.of_references(expected, found, pairs, tolerance)
-  of_predictions = outcomes.of_predictions(expected, found, pairs, tolerance)
-  summed =
-    tally.of_document(expected.marks, found.marks, of_references, of_predictions, least_share)
+  neighbors = Neighbors(expected, found)
+  of_references = outcomes.of_references(expected, found, neighbors, pairs, tolerance)
+  of_predictions = outcomes.of_predictions(expected, found, neighbors, pairs, tolerance)
+  has_rival = rivals.of_pairs(expected.marks, found.marks, neighbors, of_references, of_predictions)
+  summed = tally.of_document(
+    expected.marks, found.marks, of_references, of_predictions, has_rival, least_share,
+  )
 
   proof pairs_measure_the_same(expected.marks, found.marks, references, predictions, ignore, layers)
   prove expected.marks.map(mark => mark.label) == references.map(span => span.label)

@@ -70,6 +70,18 @@ pub fn Side.new(take marks: List<Mark>, uncut_edges: fn(Size) -> (Int, Int)) -> 
   Side { marks, order }
 }
 
+// For each mark of either side, the indexes of the other side's marks that overlap it.
+pub data Neighbors { of_references: List<List<Size>>, of_predictions: List<List<Size>> }
+
+pub fn Neighbors.new(references: Side, predictions: Side) -> Neighbors {
+  claim result.are_of(references.marks, predictions.marks)
+
+  Neighbors {
+    of_references: references.neighbors(predictions),
+    of_predictions: predictions.neighbors(references),
+  }
+}
+
 // For each of this side's marks, the indexes of the other side's marks that overlap it, by
 // position. It takes time in proportion to the marks and the overlaps.
 pub fn Side.neighbors(self, other: Side) -> List<List<Size>> {
@@ -143,6 +155,18 @@ spec fn Side.have_started(self, indexes: [Size], point: Point) -> Bool {
 
 pub spec fn is_below_share(a: Mark, b: Mark, percent: Int) -> Bool {
   100 * overlap(a, b) < percent * (a.end - a.start + b.end - b.start - overlap(a, b))
+}
+
+pub spec fn Neighbors.are_of(self, references: [Mark], predictions: [Mark]) -> Bool {
+  list_overlaps(@of_references, references, predictions)
+    and list_overlaps(@of_predictions, predictions, references)
+}
+
+// Whether there's a list for each mark, of just the others that overlap it.
+pub spec fn list_overlaps(lists: [List<Size>], marks: [Mark], others: [Mark]) -> Bool {
+  lists.size == marks.size and every i, mark in marks {
+    lists_all(lists[i], mark, others) and lists_only(lists[i], mark, others)
+  }
 }
 
 // Whether each of `indexes` is one of the others that overlaps a mark.

@@ -1,5 +1,5 @@
 // Puts each range in its category, once the pairs are known.
-import ./marks { Mark, Side, lists_all, lists_only, overlap }
+import ./marks { Mark, Neighbors, Side, lists_all, lists_only, overlap }
 import ./optimal { Pairing }
 import ./pairing { Fit, fit }
 import ./rules { is_absorber, merged_into, split_from }
@@ -21,10 +21,12 @@ pub type PredictionOutcome =
 pub fn of_references(
   references: Side,
   predictions: Side,
+  neighbors: Neighbors,
   pairs: Pairing,
   tolerance: Int,
 ) -> List<ReferenceOutcome> {
   require pairs.of_references.size == references.marks.size
+  proved require neighbors.are_of(references.marks, predictions.marks)
   claim result.size == references.marks.size
   claim every i, outcome in result {
     match outcome {
@@ -47,7 +49,6 @@ pub fn of_references(
     }
   }
 
-  neighbors = references.neighbors(predictions)
   List<ReferenceOutcome>.filled_by(references.marks.size, index => {
     mark = references.marks[index]
     if pairs.of_references[index] is some(partner) {
@@ -57,7 +58,7 @@ pub fn of_references(
     if mark.is_excusable { return :ignored }
     other = absorber(
       mark,
-      neighbors[index],
+      neighbors.of_references[index],
       predictions.marks,
       pairs.of_predictions,
       references.marks,
@@ -70,10 +71,12 @@ pub fn of_references(
 pub fn of_predictions(
   references: Side,
   predictions: Side,
+  neighbors: Neighbors,
   pairs: Pairing,
   tolerance: Int,
 ) -> List<PredictionOutcome> {
   require pairs.of_predictions.size == predictions.marks.size
+  proved require neighbors.are_of(references.marks, predictions.marks)
   claim result.size == predictions.marks.size
   claim every j, outcome in result {
     match outcome {
@@ -96,7 +99,6 @@ pub fn of_predictions(
     }
   }
 
-  neighbors = predictions.neighbors(references)
   List<PredictionOutcome>.filled_by(predictions.marks.size, index => {
     mark = predictions.marks[index]
     if pairs.of_predictions[index] is some(partner) {
@@ -106,7 +108,7 @@ pub fn of_predictions(
     if mark.is_excusable { return :ignored }
     other = absorber(
       mark,
-      neighbors[index],
+      neighbors.of_predictions[index],
       references.marks,
       pairs.of_references,
       predictions.marks,

@@ -106,7 +106,8 @@ pub spec fn Input.has_right_confusions(self, report: Report) -> Bool {
   }
 }
 
-// The shifts are those of the pairs, measured with the ignored regions cut out.
+// The shifts are those of the pairs with the right label and no rival, measured with the ignored
+// regions cut out.
 pub spec fn Input.has_right_shifts(self, report: Report) -> Bool {
   report.tally.starts.are_of(@start_shifts(report))
     and report.tally.ends.are_of(@end_shifts(report))
@@ -187,7 +188,7 @@ spec fn Input.start_shifts(self, report: Report) -> List<Int?> {
     @starts_once_cut(@references),
     @starts_once_cut(@predictions),
     report.references,
-    report.predictions,
+    @rivalries(report.references, report.predictions),
   )
 }
 
@@ -196,8 +197,58 @@ spec fn Input.end_shifts(self, report: Report) -> List<Int?> {
     @ends_once_cut(@references),
     @ends_once_cut(@predictions),
     report.references,
-    report.predictions,
+    @rivalries(report.references, report.predictions),
   )
+}
+
+// For each reference, whether it's in a pair that has a rival.
+pub spec fn Input.rivalries(
+  self,
+  of_references: [ReferenceOutcome],
+  of_predictions: [PredictionOutcome],
+) -> List<Bool> {
+  range_list(0, of_references.size).map(i => {
+    of_references.get(i) is some(:paired(j, _))
+      and (@has_rival_reference(i, j, of_references) or @has_rival_prediction(i, j, of_predictions))
+  })
+}
+
+pub spec fn Input.has_rival_reference(self, i: Int, j: Int, outcomes: [ReferenceOutcome]) -> Bool {
+  0 <= i < @references.size and 0 <= j < @predictions.size and any k, other in @references {
+    k != i
+      and outcomes.get(k) is some(outcome)
+      and outcome is not :ignored
+      and @is_rival(other, outcome is not :paired(_, _), @references[i], @predictions[j])
+  }
+}
+
+pub spec fn Input.has_rival_prediction(
+  self,
+  i: Int,
+  j: Int,
+  outcomes: [PredictionOutcome],
+) -> Bool {
+  0 <= i < @references.size and 0 <= j < @predictions.size and any k, other in @predictions {
+    k != j
+      and outcomes.get(k) is some(outcome)
+      and outcome is not :ignored
+      and @is_rival(other, outcome is not :paired(_, _), @predictions[j], @references[i])
+  }
+}
+
+// Whether `other` overlaps the partner of `paired`, and either is a leftover that's at least half
+// inside it, or has the label of `paired` and just as long an overlap.
+pub spec fn Input.is_rival(
+  self,
+  other: Span,
+  is_left_over: Bool,
+  paired: Span,
+  partner: Span,
+) -> Bool {
+  units = shared_units(partner, other, @ignore, @layers)
+  is_half_inside = 2 * units >= kept_units(@ignore, other.start, other.end)
+  is_tied = other.label == paired.label and units == shared_units(partner, paired, @ignore, @layers)
+  units > 0 and ((is_left_over and is_half_inside) or is_tied)
 }
 
 pub spec fn Input.starts_once_cut(self, spans: [Span]) -> List<Int> {
@@ -343,19 +394,18 @@ pub spec fn mistaken_labels(
 }
 
 // For each reference, how far its partner's edge is after its own. It's none unless they have the
-// same label, and neither is part of a split or a merge.
+// same label, and no rival.
 pub spec fn edge_shifts(
   references: [Int],
   predictions: [Int],
   of_references: [ReferenceOutcome],
-  of_predictions: [PredictionOutcome],
+  has_rival: [Bool],
 ) -> List<Int?> {
   range_list(0, of_references.size).map(i => {
     if of_references.get(i) is some(:paired(j, :correct | :loose_edges))
         and 0 <= i < references.size
         and j < predictions.size
-        and not (any each in of_predictions { each is :split(k) and k == i })
-        and not (any each in of_references { each is :merged(k) and k == j }) {
+        and has_rival.get(i) is some(false) {
       some(predictions[j] - references[i])
     } else {
       none

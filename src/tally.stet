@@ -11,7 +11,7 @@ import ./rules { edge_shifts, has_rows_of, has_shortfalls_of, mistaken_labels, o
 pub type Tally {
   pub readonly counts: Counts = Counts {},
 
-  // The edges of the pairs that have the right label, and aren't part of a split or a merge.
+  // The edges of the pairs that have the right label, and no rival.
   pub readonly starts: Shifts = Shifts {},
   pub readonly ends: Shifts = Shifts {},
 
@@ -37,11 +37,13 @@ pub Tally is Equal
 // The tally of no documents, to add others to.
 pub fn Tally.new() -> Tally { Tally {} }
 
+// `has_rival` says, for each reference, whether it's in a pair that has one.
 pub fn of_document(
   references: [Mark],
   predictions: [Mark],
   of_references: [ReferenceOutcome],
   of_predictions: [PredictionOutcome],
+  has_rival: [Bool],
   least_share: Int,
 ) -> Tally {
   proved require agree(of_references, of_predictions)
@@ -57,13 +59,13 @@ pub fn of_document(
     references.map(mark => mark.start),
     predictions.map(mark => mark.start),
     of_references,
-    of_predictions,
+    has_rival,
   )
   spec ends = edge_shifts(
     references.map(mark => mark.end),
     predictions.map(mark => mark.end),
     of_references,
-    of_predictions,
+    has_rival,
   )
   claim every labels: (Text, Text) {
     result.times_confused(labels) == mistaken.count(each => each == some(labels))
@@ -80,24 +82,6 @@ pub fn of_document(
   var tally = Tally {
     counts: counts.of_outcomes(of_references, of_predictions),
     by_label: label_rows.of_outcomes(references, predictions, of_references, of_predictions),
-  }
-
-  // The edge where a range was split or merged would pass for a very early or late one.
-  var split_references = Set<Size>(), merging_predictions = Set<Size>()
-  for at, outcome in of_predictions {
-    invariant every i: Size {
-      split_references.has(i) == of_predictions[..at].has(:split(i))
-    }
-
-    if outcome is :split(reference) { split_references.add(reference) }
-  }
-
-  for at, outcome in of_references {
-    invariant every j: Size {
-      merging_predictions.has(j) == of_references[..at].has(:merged(j))
-    }
-
-    if outcome is :merged(prediction) { merging_predictions.add(prediction) }
   }
 
   spec counted = tally.by_label
@@ -126,7 +110,7 @@ pub fn of_document(
     :paired(partner, fit) = outcome else continue
     if fit is :wrong_label | :wrong_label_and_edges {
       tally.confused.increment((references[index].label, predictions[partner].label))
-    } else if not split_references.has(index) and not merging_predictions.has(partner) {
+    } else if not has_rival[index] {
       (start, end) = shifts(references[index], predictions[partner])
       prove starts[index] == some(start) and ends[index] == some(end)
       tally.record_shifts(references[index].label, start, end)

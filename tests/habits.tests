@@ -17,7 +17,7 @@ test "each edge is counted as early, exact or late" {
   expect report.tally.ends == Shifts { early: 1, exact: 2, late: 0, total: -2 }
 }
 
-test "splits, merges and wrong labels say nothing about edges" {
+test "a range in two pieces, two ranges in one and a wrong label say nothing about edges" {
   report = compare(
     [span(0, 10), span(20, 26), span(27, 30), span(40, 50)],
     [span(41, 51, "b"), span(20, 30), span(7, 10), span(0, 6)],
