@@ -119,7 +119,8 @@ Proved of a document:
 - The two ranges of a pair are in the same layer, and overlap outside the ignored regions. Their outcome follows from their labels and edges, as in the table.
 - A range that's wholly inside the ignored regions is `ignored`, so it's in no pair and no score. Any other leftover is `ignored` just when the table says so.
 - A leftover is `merged` or `split` just when the rule above says so. It names a range in its own layer, and no other covers more of it by that rule.
-- The confused labels and the edge shifts are counted rightly from the pairs that were chosen. `confusions()` lists each confusion once, commonest first.
+- The confused labels are counted rightly from the pairs that were chosen. `confusions()` lists each confusion once, commonest first.
+- The edge shifts, in the tally and in each row, are those of just its pairs that have the right label and no rival.
 - A label has a row just when one of its ranges isn't `ignored`, and the row's counts and edge shifts are those of its own ranges. `rows()` lists each row once, in order.
 - `below_share`, in the tally and in each row, counts just its pairs with `loose_edges` whose share is below the least share. At 0 there are none.
 - The least share changes no pairing, outcome, category's count, confusion, edge shift or strict score, and raising it never raises a lenient score, even after rounding. That holds for the tally, each label and the macro average.
@@ -138,6 +139,7 @@ Two rules about the choice of pairs aren't proved, but are checked on every call
 
 Only tested:
 - Which pairing is chosen when several have the greatest overlap. That choice can change the scores, the confusions and a habit.
+- That the measured pairs show a detector's real errors. That's tried on made-up detectors whose edges are a little off, and which either miss, invent or repeat ranges, and on ones that evenly straddle them.
 - That, without a least share, neither overall score depends on a tie that remains after the tie-breaks.
 - Which range a merge or a split names when several tie.
 - That each layer gets just the outcomes that it would get alone, ties included.

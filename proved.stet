@@ -3,6 +3,7 @@ import ./src/label_rows { is_sum }
 import ./src/macro_average { are_in_order, more_hits_never_lower_it }
 import ./src/proofs/raised_share {
   has_no_fewer_shortfalls, more_fall_short_of_more, nothing_falls_short_of_zero, rows_line_up,
+  the_rest_is_unchanged,
 }
 import ./src/rules { Input }
 import ./stretches { Counts, LabelRow, Layers, Score, Shifts, Span, Region, Tally, compare }
@@ -154,6 +155,7 @@ pub proof fn a_higher_share_only_adds_shortfalls(
   if compare(references, predictions, tolerance, ignore, layers, least_share) returns before {
     if compare(references, predictions, tolerance, ignore, layers, raised) returns after {
       more_fall_short_of_more(input, raised, before, after)
+      the_rest_is_unchanged(input, raised, before, after)
     }
   }
 }

@@ -14,7 +14,7 @@ import ./src/outcomes
 import ./src/pairing
 import ./src/proofs/marks_of_spans {
   are_marks_of, best_pairing_shares_most, leftovers_measure_the_same, pairs_measure_the_same,
-  shares_measure_the_same,
+  rivals_are_the_same, shares_measure_the_same,
 }
 import ./src/rivals
 import ./src/rules
@@ -177,6 +177,9 @@ pub fn compare(
     expected.marks, found.marks, references, predictions, ignore, layers, pairs.of_references,
   )
   proof shares_measure_the_same(expected.marks, found.marks, input, of_references)
+  proof rivals_are_the_same(
+    has_rival, expected.marks, found.marks, input, of_references, of_predictions,
+  )
 
   Report { references: of_references, predictions: of_predictions, tally: summed }
 }

@@ -1,11 +1,11 @@
 // Finds the pairs whose edges say nothing about a habit, because another range might have been the
 // one that was meant, or a piece of it.
-import ./marks { Mark, Neighbors, overlap }
+import ./marks { Mark, Neighbors, lists_all, lists_only, overlap }
 import ./outcomes { PredictionOutcome, ReferenceOutcome }
 
 // As much of an outcome as matters here. A merge or a split is no sign of a rival: a graze can make
 // one, so going by those would hide just the errors that reach a neighbor.
-type Standing = paired(Size) | left_over | ignored
+pub type Standing = paired(Size) | left_over | ignored
 
 // For each reference, whether it's in a pair that has a rival.
 pub fn of_pairs(
@@ -15,6 +15,10 @@ pub fn of_pairs(
   of_references: [ReferenceOutcome],
   of_predictions: [PredictionOutcome],
 ) -> List<Bool> {
+  proved require neighbors.are_of(references, predictions)
+  proved require references.size == of_references.size and predictions.size == of_predictions.size
+  claim are_rivalries(result, references, predictions, of_references, of_predictions)
+
   expected = of_references.map(standing_of_reference)
   found = of_predictions.map(standing_of_prediction)
   List.filled_by(references.size, i => {
@@ -24,7 +28,7 @@ pub fn of_pairs(
   })
 }
 
-fn standing_of_reference(outcome: ReferenceOutcome) -> Standing {
+pub fn standing_of_reference(outcome: ReferenceOutcome) -> Standing {
   match outcome {
     :paired(partner, _) => :paired(partner)
     :merged(_) | :missed => :left_over
@@ -32,7 +36,7 @@ fn standing_of_reference(outcome: ReferenceOutcome) -> Standing {
   }
 }
 
-fn standing_of_prediction(outcome: PredictionOutcome) -> Standing {
+pub fn standing_of_prediction(outcome: PredictionOutcome) -> Standing {
   match outcome {
     :paired(partner, _) => :paired(partner)
     :split(_) | :invented => :left_over
@@ -48,13 +52,49 @@ fn has_rival(
   partner: Mark,
   near: [Size],
 ) -> Bool {
+  proved require paired < side.size == standings.size
+  proved require lists_all(near, partner, side) and lists_only(near, partner, side)
+  claim result == has_rival_anywhere(paired, side, standings, partner)
+
   near.any(k => k != paired and is_rival(side[k], standings[k], side[paired], partner))
 }
 
 // Whether `other` is a rival of `paired`, which is on the same side, for its partner.
-fn is_rival(other: Mark, standing: Standing, paired: Mark, partner: Mark) -> Bool {
+pub fn is_rival(other: Mark, standing: Standing, paired: Mark, partner: Mark) -> Bool {
   common = overlap(partner, other)
   if common == 0 or standing is :ignored { return false }
   (standing is :left_over and 2 * common >= other.length())
     or (common == overlap(partner, paired) and other.label == paired.label)
+}
+
+// Whether `flags` is what `of_pairs` would find if it tried every mark, and not just the neighbors.
+pub spec fn are_rivalries(
+  flags: [Bool],
+  references: [Mark],
+  predictions: [Mark],
+  of_references: [ReferenceOutcome],
+  of_predictions: [PredictionOutcome],
+) -> Bool {
+  expected = of_references.map(standing_of_reference)
+  found = of_predictions.map(standing_of_prediction)
+  flags.size == references.size == of_references.size
+    and predictions.size == of_predictions.size
+    and every i, outcome in of_references {
+      flags[i]
+        == (outcome is :paired(j, _)
+          and j < predictions.size
+          and (has_rival_anywhere(i, references, expected, predictions[j])
+            or has_rival_anywhere(j, predictions, found, references[i])))
+    }
+}
+
+pub spec fn has_rival_anywhere(
+  paired: Size,
+  side: [Mark],
+  standings: [Standing],
+  partner: Mark,
+) -> Bool {
+  paired < side.size == standings.size and any k, other in side {
+    k != paired and is_rival(other, standings[k], side[paired], partner)
+  }
 }

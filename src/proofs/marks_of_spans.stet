@@ -4,7 +4,11 @@ import ../ignored { Region, kept_units, position_once_cut }
 import ../layers { Layers }
 import ../marks { Mark, is_below_share, overlap }
 import ../optimal { is_best, total_overlap }
-import ../outcomes { ReferenceOutcome, amounts_beyond }
+import ../outcomes { PredictionOutcome, ReferenceOutcome, amounts_beyond }
+import ../rivals {
+  Standing, are_rivalries, has_rival_anywhere, is_rival, standing_of_prediction,
+  standing_of_reference,
+}
 import ../rules {
   Input, covered_units, shared_units, shares_most, shift, total_shared, units_beyond,
 }
@@ -184,6 +188,94 @@ pub proof fn shares_measure_the_same(
         input.predictions[j],
         input.ignore,
       )
+    }
+  }
+}
+
+proof fn rival_is_the_same(
+  own_marks: [Mark],
+  other_marks: [Mark],
+  own: [Span],
+  others: [Span],
+  input: Input,
+  i: Size,
+  j: Size,
+) {
+  require are_marks_of(own_marks, own, input.ignore),
+    are_marks_of(other_marks, others, input.ignore)
+  require keep_to(other_marks, own_marks, input.layers), i < own.size, j < others.size
+  claim every k, span in own {
+    every standing: Standing {
+      is_rival(own_marks[k], standing, own_marks[i], other_marks[j])
+        == (standing is not :ignored
+          and input.is_rival(span, standing is :left_over, own[i], others[j]))
+    }
+  } by {
+    pair_measures_the_same(
+      other_marks[j],
+      own_marks[i],
+      others[j],
+      own[i],
+      input.ignore,
+      input.layers,
+    )
+    pair_measures_the_same(
+      other_marks[j],
+      own_marks[k],
+      others[j],
+      span,
+      input.ignore,
+      input.layers,
+    )
+    prove max(own_marks[k].end - own_marks[k].start, 0)
+      == kept_units(input.ignore, span.start, span.end)
+  }
+}
+
+proof fn pair_has_the_same_rivals(
+  expected: [Mark],
+  found: [Mark],
+  input: Input,
+  of_references: [ReferenceOutcome],
+  of_predictions: [PredictionOutcome],
+  i: Size,
+  j: Size,
+) {
+  require are_marks_of(expected, input.references, input.ignore)
+  require are_marks_of(found, input.predictions, input.ignore)
+  require keep_to(expected, found, input.layers), keep_to(found, expected, input.layers)
+  require i < expected.size == of_references.size, j < found.size == of_predictions.size
+  claim has_rival_anywhere(i, expected, of_references.map(standing_of_reference), found[j])
+    == input.has_rival_reference(i, j, of_references)
+  claim has_rival_anywhere(j, found, of_predictions.map(standing_of_prediction), expected[i])
+    == input.has_rival_prediction(i, j, of_predictions)
+
+  rival_is_the_same(expected, found, input.references, input.predictions, input, i, j)
+  rival_is_the_same(found, expected, input.predictions, input.references, input, j, i)
+}
+
+pub proof fn rivals_are_the_same(
+  flags: [Bool],
+  expected: [Mark],
+  found: [Mark],
+  input: Input,
+  of_references: [ReferenceOutcome],
+  of_predictions: [PredictionOutcome],
+) {
+  require are_marks_of(expected, input.references, input.ignore)
+  require are_marks_of(found, input.predictions, input.ignore)
+  require keep_to(expected, found, input.layers), keep_to(found, expected, input.layers)
+  require are_rivalries(flags, expected, found, of_references, of_predictions)
+  claim flags == input.rivalries(of_references, of_predictions)
+
+  prove every i, outcome in of_references {
+    flags[i]
+      == (outcome is :paired(j, _)
+        and (input.has_rival_reference(i, j, of_references)
+          or input.has_rival_prediction(i, j, of_predictions)))
+  } by {
+    if outcome is :paired(j, _) and j < found.size {
+      pair_has_the_same_rivals(expected, found, input, of_references, of_predictions, i, j)
     }
   }
 }

@@ -47,6 +47,23 @@ pub proof fn more_fall_short_of_more(input: Input, raised: Int, before: Report, 
   }
 }
 
+// A tally follows from the outcomes and the rivals, and the least share has no say in who's a
+// rival.
+pub proof fn the_rest_is_unchanged(input: Input, raised: Int, before: Report, after: Report) {
+  spec higher = Input { ..input, least_share: raised }
+
+  require before.references == after.references, before.predictions == after.predictions
+  require before.tally.counts == after.tally.counts
+  require input.has_right_confusions(before), higher.has_right_confusions(after)
+  require input.has_right_shifts(before), higher.has_right_shifts(after)
+  require input.has_right_rows(before), higher.has_right_rows(after)
+
+  claim before.tally.differs_only_in_shortfalls(after.tally)
+
+  prove input.rivalries(before.references, before.predictions)
+    == higher.rivalries(after.references, after.predictions)
+}
+
 spec fn are_sorted(rows: [LabelRow]) -> Bool {
   every j, row in rows {
     every earlier in rows[..j] { earlier.label < row.label }
