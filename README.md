@@ -108,7 +108,7 @@ A shift within the tolerance counts too. There's a habit when the early and late
 A habit speaks only of the measured pairs. It can still mislead where ranges nest, or edges are off by about half a range.
 
 ## Speed
-A document with a million ranges on each side takes a second or two and under a gigabyte, whether they're apart or end to end. So it does with 100,000 labels, as one document or added up from many, or about 5 s if the ranges are in random order and the labels are long. Overlaps across layers cost nothing. Piles within a layer are slower, up to the cube of their depth. With ten ranges over every position, a million on each side take about 10 s. If all the ranges overlap each other, 900 on each side can take 4 s, and 3,000 about two minutes. Memory grows with the number of overlaps. test/large.stet times these shapes.
+A document with a million ranges on each side takes a second or two and under a gigabyte, whether they're apart or end to end. So it does with 100,000 labels, as one document or added up from many, or about 5 s if the ranges are in random order and the labels are long. Overlaps across layers cost nothing. Piles within a layer are slower, up to the cube of their depth. With ten ranges over every position, a million on each side usually take about 10 s, but some shapes take about a minute, such as one long chain of overlaps under nine references that each cover all of it. If all the ranges overlap each other, 900 on each side can take 4 s, and 3,000 about two minutes. Memory grows with the number of overlaps. test/large.stet and slow/chain_under_a_pile.stet time these shapes.
 
 ## What's proved
 The proofs cover every call that returns, and include the cutting out of ignored regions. The claims are on `compare`, in src/rules.stet, in src/tally.stet and in proved.stet.
