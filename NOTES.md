@@ -1,7 +1,7 @@
 # Notes
 
 ## Open questions
-- **Should a `correct` pair lose its lenient credit when it's below the least share?** It doesn't. The ticket for the least share makes no exception for it, but that clashes with rule 4, which I kept. At a tolerance of 2, the prediction 2..6 is correct for the reference 0..4, with a share of only 2 in 6. Without the exception, at 50 it would score 1 strictly and 0 leniently. So the least share only applies to pairs with loose edges, and a score "at 50% overlap" can include short ranges that overlap less. At a tolerance of 0 the two never clash. The alternative is to give up rule 4, or to let the least share lower the strict score too.
+None.
 
 ## Rules that must always hold
 1. Every reference range and every predicted range falls into exactly one category, and is counted once.
@@ -39,5 +39,11 @@ The owner has settled these:
 - Of a range that's partly in an ignored region, only the part outside counts. It isn't dropped whole, unless it's left over and sticks out by no more than the tolerance. Such a reference counts if it's paired and not otherwise, so two programs' recall can have slightly different totals. With a wide tolerance, a tiny region excuses a lot: at 100, ignoring 70..71 excuses a missed 0..150.
 - A range with `start == end` is refused. A single point needs a length of one.
 - Ranges that don't overlap aren't paired, so 11..12 for 10..11 is a miss and an invention at any tolerance.
-- Overlap outranks a correct pair. At a tolerance of 1, the reference 0..10 goes to a wrongly labeled 0..1000 in its layer, and a rightly labeled 0..9 is `invented`.
-- Deep piles within a layer aren't expected, and may take as long as README.md says.
+- Pairing goes by overlap, before labels and never by share. So a long prediction can take a good one's hit, and a delay within the tolerance can confuse the labels of short ranges. Overlap even outranks a correct pair. At a tolerance of 1, the reference 0..10 goes to a wrongly labeled 0..1000 in its layer, and a rightly labeled 0..9 is `invented`.
+- A `correct` pair keeps its lenient credit at any least share.
+- A graze that's longer than the tolerance is a merge or a split.
+- A tie between wrong labels may blame the same one every time.
+- An edge is `exact` if only ignored positions lie between it and the reference's.
+- The summary doesn't give the least share.
+- A habit speaks only of the measured pairs, and can mislead where ranges nest, or edges are off by about half a range.
+- Deep piles within a layer aren't expected, and may take as long as README.md says. So may some shapes that are only ten deep.

@@ -1,4 +1,5 @@
 # Reviews
+Both bugs below are fixed, by README.md's rule on rivals, and the owner has settled the questions, as NOTES.md records.
 
 ## 2027-01-07, at b15def0
 I found one bug. The least share has none that I could find.

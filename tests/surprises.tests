@@ -1,0 +1,33 @@
+// The results that README.md warns of.
+import stretches { Confusion, Region, Shifts, compare }
+import ./helpers { span }
+
+test "a long prediction can take a good one's hit" {
+  expect compare([span(0, 100)], [span(0, 99)], least_share: 50).tally.lenient().hits == 1
+  report = compare([span(0, 100)], [span(0, 99), span(0, 1000)], least_share: 50)
+  expect report.predictions[0] == :invented and report.tally.lenient().hits == 0
+}
+
+test "a delay within the tolerance can confuse the labels of short ranges" {
+  references = [span(0, 100), span(100, 120, "b"), span(120, 140, "c"), span(140, 240, "d")]
+  delayed = references.map(each => span(each.start + 15, each.end + 15, each.label))
+  expect compare(references, delayed, tolerance: 20).tally.confusions()
+    == [Confusion { reference: "c", prediction: "b", count: 1 }]
+}
+
+test "a graze that's longer than the tolerance is a merge or a split" {
+  expect compare([span(0, 100), span(100, 1000)], [span(0, 101)]).references[1] == :merged(0)
+  expect compare([span(0, 101)], [span(0, 100), span(100, 1000)]).predictions[1] == :split(0)
+}
+
+test "a tie between wrong labels blames the same one in either order" {
+  predictions = [span(0, 10, "ann"), span(0, 10, "bob")]
+  var total = compare([span(0, 10, "cat")], predictions).tally
+  total.add(compare([span(0, 10, "cat")], predictions.reversed()).tally)
+  expect total.confusions() is [only] and only.count == 2
+}
+
+test "an edge is exact if only ignored positions lie between it and the reference's" {
+  ignore = [Region { start: 10, end: 1000 }]
+  expect compare([span(0, 10)], [span(0, 1000)], 0, ignore).tally.ends == Shifts { exact: 1 }
+}
