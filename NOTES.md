@@ -1,7 +1,7 @@
 # Notes
 
 ## Open questions
-None.
+- **Should a pair that barely overlaps be measured?** It is, if it has no rival, as rule 13 asks. Take the references 0..100 and 100..200, and a program that reports the first twice, as -1..99 and 1..101, and misses the second. The repeat is paired with the second reference by one unit, and is the only pair that's measured, at 99 early. Five such documents give the habit `early`, though the program errs equally both ways. Asking a measured pair for some least overlap would prevent that.
 
 ## Rules that must always hold
 1. Every reference range and every predicted range falls into exactly one category, and is counted once.

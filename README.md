@@ -113,6 +113,7 @@ A habit speaks only of the measured pairs. It can still mislead where ranges nes
 - A graze that's longer than the tolerance is a merge or a split. With no tolerance and the references 0..100 and 100..1000, the prediction 0..101 makes the second `merged`, and not `missed`.
 - A tie between wrong labels may blame the same one every time. If each cat is predicted as both ann and bob, with the same edges, the confusions may only ever name ann.
 - An edge is `exact` if only ignored positions lie between it and the reference's. With 10..1000 ignored, 0..1000 has an exact end for 0..10. Such edges pull the mean shift toward zero.
+- A repeated prediction that grazes a reference that wasn't found can be paired with it, and measured. For the references 0..100 and 100..200, the predictions -1..99 and 1..101 give one measured pair, which is 99 early at both edges.
 
 ## Speed
 A document with a million ranges on each side takes a second or two and under a gigabyte, whether they're apart or end to end. So it does with 100,000 labels, as one document or added up from many, or about 5 s if the ranges are in random order and the labels are long. Overlaps across layers cost nothing. Piles within a layer are slower, up to the cube of their depth. With ten ranges over every position, a million on each side usually take about 10 s, but some shapes take about a minute, such as one long chain of overlaps under nine references that each cover all of it. If all the ranges overlap each other, 900 on each side can take 4 s, and 3,000 about two minutes. Memory grows with the number of overlaps. test/large.stet and slow/chain_under_a_pile.stet time these shapes.

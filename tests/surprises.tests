@@ -31,3 +31,10 @@ test "an edge is exact if only ignored positions lie between it and the referenc
   ignore = [Region { start: 10, end: 1000 }]
   expect compare([span(0, 10)], [span(0, 1000)], 0, ignore).tally.ends == Shifts { exact: 1 }
 }
+
+test "a repeat that grazes a reference that wasn't found is measured against it" {
+  report = compare([span(0, 100), span(100, 200)], [span(-1, 99), span(1, 101)], tolerance: 1)
+  expect report.references == [:paired(0, :correct), :paired(1, :loose_edges)]
+  expect report.tally.starts == Shifts { early: 1, total: -99 }
+  expect report.tally.ends == report.tally.starts
+}
