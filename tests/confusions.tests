@@ -1,5 +1,5 @@
 import stretches { Confusion, Region, Tally, compare }
-import ./helpers { span }
+import ./helpers { span, times, total_of }
 
 fn mistaking(reference: Str, prediction: Str) -> Tally {
   compare([span(0, 9, reference)], [span(0, 9, prediction)]).tally
@@ -16,13 +16,8 @@ test "wrong labels are listed whatever their edges, and other errors aren't" {
 }
 
 test "confusions add up across documents, keep their direction, and come commonest first" {
-  var twice = mistaking("c", "a")
-  twice.add(mistaking("c", "a"))
-  var total = Tally()
-  for tally in [mistaking("b", "a"), twice, mistaking("a", "c"), twice, mistaking("a", "b")] {
-    total.add(tally)
-  }
-
+  twice = times(2, mistaking("c", "a"))
+  total = total_of([mistaking("b", "a"), twice, mistaking("a", "c"), twice, mistaking("a", "b")])
   expect total.confusions() == [
     Confusion { reference: "c", prediction: "a", count: 4 },
     Confusion { reference: "a", prediction: "b", count: 1 },

@@ -1,11 +1,10 @@
 import stretches { Region, Shifts, Span, Tally, compare }
-import ./helpers { span }
+import ./helpers { span, times, total_of }
 
 test "a habit shows over several documents, even within the tolerance" {
   one = compare([span(10, 20)], [span(9, 22)], tolerance: 2).tally
   expect one.starts.habit() is none and one.ends.habit() is none
-  var total = Tally()
-  for _ in 0..5 { total.add(one) }
+  total = times(5, one)
   expect total.starts.habit() == :early and total.starts.mean() == -1.0
   expect total.ends.habit() == :late and total.ends.mean() == 2.0
 }
@@ -27,16 +26,12 @@ test "a range in two pieces, two ranges in one and a wrong label say nothing abo
   expect report.tally.starts == Shifts {} and report.tally.ends == Shifts {}
 }
 
-fn times(count: Int, one: Tally) -> Tally {
-  var total = Tally()
-  for _ in 0..count { total.add(one) }
-  total
-}
-
 test "a late end counts even though it grazes a reference that wasn't found" {
   references = [span(0, 100, "speech"), span(100, 200, "music")]
-  var total = times(95, compare(references, [span(0, 101, "speech")]).tally)
-  total.add(times(5, compare(references, [span(0, 99, "speech")]).tally))
+  total = total_of([
+    times(95, compare(references, [span(0, 101, "speech")]).tally),
+    times(5, compare(references, [span(0, 99, "speech")]).tally),
+  ])
 
   expect total.ends.habit() == :late and total.ends.mean() == 0.9
   expect total.ends == Shifts { early: 5, late: 95, total: 90 }
@@ -47,8 +42,10 @@ test "a late end counts even though it grazes a reference that wasn't found" {
 
 test "an early end counts even though the next prediction grazes the reference" {
   references = [span(0, 100, "speech")]
-  var total = times(95, compare(references, [span(0, 99, "speech"), span(99, 200, "music")]).tally)
-  total.add(times(5, compare(references, [span(0, 101, "speech"), span(101, 200, "music")]).tally))
+  total = total_of([
+    times(95, compare(references, [span(0, 99, "speech"), span(99, 200, "music")]).tally),
+    times(5, compare(references, [span(0, 101, "speech"), span(101, 200, "music")]).tally),
+  ])
 
   expect total.ends.habit() == :early and total.ends.mean() == -0.9
   expect total.ends == Shifts { early: 95, late: 5, total: -90 }

@@ -3,7 +3,7 @@ import stretches {
   LabelRow, Layers, MacroAverage, PredictionCounts, ReferenceCounts, Region, Score, Shifts, Tally,
   compare, summary,
 }
-import ./helpers { span }
+import ./helpers { all_three, figures, span, total_of }
 
 fn four_labels() -> Tally {
   compare(
@@ -13,8 +13,6 @@ fn four_labels() -> Tally {
 }
 
 fn row_of(tally: Tally, label: Str) -> LabelRow { tally.row(label) else panic("it has a row") }
-
-fn figures(score: Score) -> List<F64?> { [score.precision(), score.recall(), score.f1()] }
 
 test "a range counts under its own label" {
   expect four_labels().rows() == [
@@ -63,15 +61,13 @@ test "labels can have opposite habits, which the total hides" {
 }
 
 fn two_documents(is_swapped: Bool) -> Tally {
-  var first = compare([span(0, 10)], [span(0, 10)]).tally
-  var second = compare(
+  first = compare([span(0, 10)], [span(0, 10)]).tally
+  second = compare(
     [span(0, 10), span(20, 30), span(40, 50), span(60, 70, "b")],
     [span(60, 70, "b"), span(80, 90, "b")],
   ).tally
 
-  if is_swapped { swap(edit first, edit second) }
-  first.add(second)
-  first
+  total_of(if is_swapped { [second, first] } else { [first, second] })
 }
 
 test "adding tallies sums the rows, label by label" {
@@ -102,10 +98,6 @@ test "a nearly ignored range gives its label a row only if it's paired" {
   expect compare(references, [span(40, 50)], 1, ignore).tally.row("b") is not none
 }
 
-fn all_three(figure: F64) -> MacroAverage {
-  MacroAverage { precision: figure, recall: figure, f1: figure }
-}
-
 test "in the macro average, a figure with nothing to divide by counts as zero" {
   expect four_labels().strict_macro() == all_three(0.125)
   expect four_labels().lenient_macro() == all_three(0.25)
@@ -133,12 +125,6 @@ test "the order of the documents doesn't change the macro average's last digit" 
   after = total_of(tallies)
   expect after.strict_macro() == before.strict_macro()
   expect after.lenient_macro() == before.lenient_macro()
-}
-
-fn total_of(tallies: [Tally]) -> Tally {
-  var total = Tally()
-  for tally in tallies { total.add(tally) }
-  total
 }
 
 test "the summary ends with a line for each label, and the macro average" {

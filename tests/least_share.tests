@@ -1,9 +1,7 @@
 import stretches {
   InvalidInput, Layers, MacroAverage, Region, Score, Shifts, Span, Tally, compare, summary,
 }
-import ./helpers { span }
-
-fn figures(score: Score) -> List<F64?> { [score.precision(), score.recall(), score.f1()] }
+import ./helpers { figures, span, total_of }
 
 // The lenient hits of one prediction for one reference.
 fn hits(reference: Span, prediction: Span, least_share: Int, ignore: [Region] = []) -> Int {
@@ -88,8 +86,7 @@ test "only a pair's own two ranges count toward its share" {
 
 test "adding tallies sums the hits that each earned under its own least share" {
   (first, second) = each((0, 1), (1, 0))
-  var total = touch(first)
-  total.add(touch(second))
+  total = total_of([touch(first), touch(second)])
   expected = Score { hits: 1, references: 2, predictions: 2 }
   expect total.counts.loose_edges == 2 and total.lenient() == expected
   expect total.row("a") is some(row)

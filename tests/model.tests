@@ -5,7 +5,7 @@ import stretches {
   Fit, LabelRow, Layers, MacroAverage, PredictionCounts, ReferenceCounts, Region, Report, Score,
   Span, compare, summary,
 }
-import ./helpers { shifts_of }
+import ./helpers { shifts_of, total_of }
 
 const page_size = 24
 const labels: List<Text> = ["a", "b", "c", "d"]
@@ -385,8 +385,7 @@ test "each label's row is that of its own ranges" (seed: u64) {
 
 test "the rows' scores add up to the tally's" (seed: u64) {
   for_documents(seed, (document, edit rng) => {
-    var total = document.report().tally
-    total.add(random_document(edit rng).report().tally)
+    total = total_of([document.report().tally, random_document(edit rng).report().tally])
     expect summed(total.rows().map(row => row.strict())) == total.strict()
     expect summed(total.rows().map(row => row.lenient())) == total.lenient()
   })
@@ -630,9 +629,7 @@ test "two documents add up to what they give when they're joined" (seed: u64) {
       ignore: document.ignore + earlier.ignore,
     }
 
-    var total = document.report().tally
-    total.add(other.report().tally)
-    expect total == joined.report().tally
+    expect total_of([document.report().tally, other.report().tally]) == joined.report().tally
   })
 }
 

@@ -1,5 +1,5 @@
 import stretches { Counts, Region, Score, Tally, compare, summary }
-import ./helpers { span }
+import ./helpers { span, times, total_of }
 
 // Each category has a different count, so that none can stand in for another.
 const mixed_counts = Counts {
@@ -31,12 +31,7 @@ fn mixed_tally() -> Tally {
     (10, compare([], [span(0, 9)], ignore: middle)),
   ]
 
-  var total = Tally()
-  for (times, report) in documents {
-    for _ in 0..times { total.add(report.tally) }
-  }
-
-  total
+  total_of(documents.map(((count, report)) => times(count, report.tally)))
 }
 
 test "every category is counted and summed" { expect mixed_tally().counts == mixed_counts }
@@ -68,8 +63,9 @@ test "one prediction over four references earns credit for one" {
 }
 
 test "a total isn't the mean of its documents' scores" {
-  var total = compare([span(0, 1)], [span(0, 1)]).tally
-  total.add(compare([span(0, 1), span(1, 2), span(2, 3)], []).tally)
+  one_found = compare([span(0, 1)], [span(0, 1)]).tally
+  three_missed = compare([span(0, 1), span(1, 2), span(2, 3)], []).tally
+  total = total_of([one_found, three_missed])
   expect total.strict().recall() == 0.25
 }
 

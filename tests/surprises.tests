@@ -1,6 +1,6 @@
 // The results that README.md warns of.
-import stretches { Confusion, Region, Shifts, compare }
-import ./helpers { span }
+import stretches { Confusion, Region, Shifts, Span, compare }
+import ./helpers { span, total_of }
 
 test "a long prediction can take a good one's hit" {
   expect compare([span(0, 100)], [span(0, 99)], least_share: 50).tally.lenient().hits == 1
@@ -21,9 +21,9 @@ test "a graze that's longer than the tolerance is a merge or a split" {
 }
 
 test "a tie between wrong labels blames the same one in either order" {
-  predictions = [span(0, 10, "ann"), span(0, 10, "bob")]
-  var total = compare([span(0, 10, "cat")], predictions).tally
-  total.add(compare([span(0, 10, "cat")], predictions.reversed()).tally)
+  predictions: List<Span> = [span(0, 10, "ann"), span(0, 10, "bob")]
+  orders = [predictions, predictions.reversed()]
+  total = total_of(orders.map(order => compare([span(0, 10, "cat")], order).tally))
   expect total.confusions() is [only] and only.count == 2
 }
 
