@@ -1,7 +1,7 @@
 // Makes up detectors whose errors are known, and expects to be told of just those errors. Nothing
 // here uses the rule on which pairs are measured, so these tests can find a fault in that rule.
 import random
-import stretches { Shifts, Span, compare }
+import stretches { Span, compare }
 import ./helpers { shifts_of, span }
 
 // Every error is far less than half a range, so it's plain which reference was meant.

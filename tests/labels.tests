@@ -1,16 +1,9 @@
 import random
 import stretches {
-  LabelRow, Layers, MacroAverage, PredictionCounts, ReferenceCounts, Region, Score, Shifts, Tally,
-  compare, summary,
+  LabelRow, Layers, MacroAverage, PredictionCounts, ReferenceCounts, Region, Shifts, Tally, compare,
 }
 import ./helpers { all_three, figures, span, total_of }
-
-fn four_labels() -> Tally {
-  compare(
-    [span(0, 10, "person"), span(20, 30, "person"), span(40, 50, "place"), span(60, 70, "org")],
-    [span(0, 10, "person"), span(18, 30, "person"), span(40, 50, "org"), span(80, 90, "date")],
-  ).tally
-}
+import ./samples { four_labels, two_documents }
 
 fn row_of(tally: Tally, label: Str) -> LabelRow { tally.row(label) else panic("it has a row") }
 
@@ -60,16 +53,6 @@ test "labels can have opposite habits, which the total hides" {
   expect row_of(tally, "a").starts.habit() == :early and row_of(tally, "b").starts.habit() == :late
 }
 
-fn two_documents(is_swapped: Bool) -> Tally {
-  first = compare([span(0, 10)], [span(0, 10)]).tally
-  second = compare(
-    [span(0, 10), span(20, 30), span(40, 50), span(60, 70, "b")],
-    [span(60, 70, "b"), span(80, 90, "b")],
-  ).tally
-
-  total_of(if is_swapped { [second, first] } else { [first, second] })
-}
-
 test "adding tallies sums the rows, label by label" {
   total = two_documents(is_swapped: each(false, true))
   expect figures(row_of(total, "a").strict()) == [1.0, 0.25, 0.4]
@@ -88,7 +71,6 @@ test "a label whose ranges are all ignored has no row" {
   only_ignored = compare(references[1..], predictions[1..], 0, ignore, layers).tally
   expect only_ignored.rows().is_empty()
   expect only_ignored.strict_macro() is none and only_ignored.lenient_macro() is none
-  expect summary(only_ignored).lines().last() == "end        0      0     0         n/a  none"
 }
 
 test "a nearly ignored range gives its label a row only if it's paired" {
@@ -125,21 +107,4 @@ test "the order of the documents doesn't change the macro average's last digit" 
   after = total_of(tallies)
   expect after.strict_macro() == before.strict_macro()
   expect after.lenient_macro() == before.lenient_macro()
-}
-
-test "the summary ends with a line for each label, and the macro average" {
-  expect summary(four_labels()).lines().last_items(7) == [
-    "",
-    "Label          References  Predictions  Strict P  Strict R  Strict F1  Lenient P  Lenient R  Lenient F1",
-    "date                    0            1     0.000       n/a      0.000      0.000        n/a       0.000",
-    "org                     1            1     0.000     0.000      0.000      0.000      0.000       0.000",
-    "person                  2            2     0.500     0.500      0.500      1.000      1.000       1.000",
-    "place                   1            0       n/a     0.000      0.000        n/a      0.000       0.000",
-    "macro average                              0.125     0.125      0.125      0.250      0.250       0.250",
-  ]
-}
-
-test "the summary has each macro figure in its own column" {
-  expect summary(two_documents(is_swapped: false)).lines().last()
-    == "macro average                              0.750     0.625      0.533      0.750      0.625       0.533"
 }

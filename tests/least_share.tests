@@ -1,7 +1,6 @@
-import stretches {
-  InvalidInput, Layers, MacroAverage, Region, Score, Shifts, Span, Tally, compare, summary,
-}
+import stretches { InvalidInput, Layers, MacroAverage, Region, Score, Shifts, Span, Tally, compare }
 import ./helpers { figures, span, total_of }
+import ./samples { two_labels }
 
 // The lenient hits of one prediction for one reference.
 fn hits(reference: Span, prediction: Span, least_share: Int, ignore: [Region] = []) -> Int {
@@ -29,16 +28,6 @@ test "a share is compared exactly" {
   expect hits(span(0, 3), span(0, 2), 66) == 1 and hits(span(0, 3), span(0, 2), 67) == 0
 }
 
-fn two_labels(layers: Layers, least_share: Int) -> Tally {
-  compare(
-    [span(0, 100), span(200, 300), span(400, 500, "b"), span(600, 700, "b")],
-    [span(1, 101), span(200, 260), span(400, 430, "b"), span(600, 700)],
-    tolerance: 2,
-    layers: layers,
-    least_share: least_share,
-  ).tally
-}
-
 test "the least share applies to the tally, each label and the macro average, in any layers" {
   counts = two_labels(:one, 50).counts
   expect counts.correct == 1 and counts.loose_edges == 2 and counts.wrong_label == 1
@@ -50,21 +39,6 @@ test "the least share applies to the tally, each label and the macro average, in
   expect figures(two_labels(layers, 0).lenient()) == [0.75, 0.75, 0.75]
   expect tally.rows().map(row => figures(row.lenient())) == [[2.0 / 3.0, 1.0, 0.8], [0.0, 0.0, 0.0]]
   expect tally.lenient_macro() == MacroAverage { precision: 1.0 / 3.0, recall: 0.5, f1: 0.4 }
-}
-
-test "the summary prints the scores at the least share" {
-  lines = summary(two_labels(each(Layers.one, Layers.per_label), 50)).lines()
-  expect lines[..3] == [
-    "Scoring  Precision  Recall     F1",
-    "strict       0.250   0.250  0.250",
-    "lenient      0.500   0.500  0.500",
-  ]
-
-  expect lines.last_items(3) == [
-    "a                       2            3     0.333     0.500      0.400      0.667      1.000       0.800",
-    "b                       2            1     0.000     0.000      0.000      0.000      0.000       0.000",
-    "macro average                              0.167     0.250      0.200      0.333      0.500       0.400",
-  ]
 }
 
 test "a share leaves out what's ignored" {

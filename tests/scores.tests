@@ -1,7 +1,7 @@
-import stretches { Counts, Region, Score, Tally, compare, summary }
-import ./helpers { span, times, total_of }
+import stretches { Counts, Score, Tally, compare }
+import ./helpers { span, total_of }
+import ./samples { mixed_tally }
 
-// Each category has a different count, so that none can stand in for another.
 const mixed_counts = Counts {
   correct: 1,
   loose_edges: 5,
@@ -15,41 +15,7 @@ const mixed_counts = Counts {
   ignored_predictions: 10,
 }
 
-fn mixed_tally() -> Tally {
-  middle = [Region { start: 0, end: 9 }]
-  pieces = List.filled_by(9, i => span(i, i + 1))
-  documents = [
-    (1, compare([span(0, 9)], [span(0, 9)])),
-    (3, compare([span(0, 9)], [span(0, 8)])),
-    (3, compare([span(0, 9)], [span(0, 9, "b")])),
-    (4, compare([span(0, 9)], [span(0, 8, "b")])),
-    (1, compare(pieces[..3], [span(0, 9)])),
-    (6, compare([span(0, 9)], [])),
-    (7, compare([span(0, 9)], [], ignore: middle)),
-    (1, compare([span(0, 9)], pieces)),
-    (9, compare([], [span(0, 9)])),
-    (10, compare([], [span(0, 9)], ignore: middle)),
-  ]
-
-  total_of(documents.map(((count, report)) => times(count, report.tally)))
-}
-
 test "every category is counted and summed" { expect mixed_tally().counts == mixed_counts }
-
-test "the summary has each count in its own row and column" {
-  expect summary(mixed_tally()).lines()[4..14] == [
-    "Category               References  Predictions",
-    "correct                         1            1",
-    "loose edges                     5            5",
-    "wrong label                     3            3",
-    "wrong label and edges           4            4",
-    "merged                          2",
-    "missed                          6",
-    "split                                        8",
-    "invented                                     9",
-    "ignored                         7           10",
-  ]
-}
 
 test "lenient scoring forgives edges but not labels, and neither counts what's ignored" {
   expect mixed_tally().strict() == Score { hits: 1, references: 21, predictions: 30 }

@@ -1,5 +1,6 @@
-import stretches { Tally, compare, summary }
+import stretches { Layers, Region, Tally, compare, summary }
 import ./helpers { span }
+import ./samples { four_labels, mixed_tally, two_documents, two_labels }
 
 test "a summary of nothing has no scores, and no table of labels" {
   text = summary(Tally())
@@ -33,4 +34,58 @@ test "a mean shift that rounds to zero has no sign" {
   expect mean_with_one_early(300) == "0.00"
   expect mean_with_one_early(201) == "0.00"
   expect mean_with_one_early(200) == "-0.01"
+}
+
+test "the summary has each count in its own row and column" {
+  expect summary(mixed_tally()).lines()[4..14] == [
+    "Category               References  Predictions",
+    "correct                         1            1",
+    "loose edges                     5            5",
+    "wrong label                     3            3",
+    "wrong label and edges           4            4",
+    "merged                          2",
+    "missed                          6",
+    "split                                        8",
+    "invented                                     9",
+    "ignored                         7           10",
+  ]
+}
+
+test "the summary ends with a line for each label, and the macro average" {
+  expect summary(four_labels()).lines().last_items(7) == [
+    "",
+    "Label          References  Predictions  Strict P  Strict R  Strict F1  Lenient P  Lenient R  Lenient F1",
+    "date                    0            1     0.000       n/a      0.000      0.000        n/a       0.000",
+    "org                     1            1     0.000     0.000      0.000      0.000      0.000       0.000",
+    "person                  2            2     0.500     0.500      0.500      1.000      1.000       1.000",
+    "place                   1            0       n/a     0.000      0.000        n/a      0.000       0.000",
+    "macro average                              0.125     0.125      0.125      0.250      0.250       0.250",
+  ]
+}
+
+test "the summary has each macro figure in its own column" {
+  expect summary(two_documents(is_swapped: false)).lines().last()
+    == "macro average                              0.750     0.625      0.533      0.750      0.625       0.533"
+}
+
+test "there's no table of labels if every range is ignored" {
+  ignore = [Region { start: 50, end: 60 }]
+  layers = each(Layers.one, Layers.per_label)
+  only_ignored = compare([span(50, 60, "b")], [span(52, 58, "c")], 0, ignore, layers).tally
+  expect summary(only_ignored).lines().last() == "end        0      0     0         n/a  none"
+}
+
+test "the summary prints the scores at the least share" {
+  lines = summary(two_labels(each(Layers.one, Layers.per_label), 50)).lines()
+  expect lines[..3] == [
+    "Scoring  Precision  Recall     F1",
+    "strict       0.250   0.250  0.250",
+    "lenient      0.500   0.500  0.500",
+  ]
+
+  expect lines.last_items(3) == [
+    "a                       2            3     0.333     0.500      0.400      0.667      1.000       0.800",
+    "b                       2            1     0.000     0.000      0.000      0.000      0.000       0.000",
+    "macro average                              0.167     0.250      0.200      0.333      0.500       0.400",
+  ]
 }
