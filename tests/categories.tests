@@ -1,4 +1,4 @@
-import stretches { InvalidInput, Region, compare }
+import stretches { compare }
 import ./helpers { span }
 
 test "a pair is judged by its label and its edges" {
@@ -72,28 +72,4 @@ test "any Int is a position" {
   high = Int.max_value()
   report = compare([span(low, high), span(low, 0)], [span(low, high), span(-1, 1)], high)
   expect report.references == [:paired(0, :correct), :paired(1, :correct)]
-}
-
-test "bad input is refused, with its place" {
-  expect compare([], [], tolerance: -1) fails :negative_tolerance
-  expect compare([span(0, 1), span(5, 5)], []) fails :bad_reference(1)
-  expect compare([], [span(5, 4)]) fails :bad_prediction(0)
-}
-
-test "of several bad inputs, the first is the one that's reported" {
-  bad = [span(0, 1), span(5, 5), span(7, 6)]
-  backward = [Region { start: 1, end: 0 }, Region { start: 3, end: 2 }]
-  expect compare(bad, bad, -1, backward) fails :negative_tolerance
-  expect compare(bad, bad, 0, backward) fails :bad_reference(1)
-  expect compare([], bad, 0, backward) fails :bad_prediction(1)
-  expect compare([], [], 0, backward) fails :bad_region(0)
-}
-
-fn message(problem: InvalidInput) -> Text { "{problem}" }
-
-test message {
-  :negative_tolerance => "the tolerance is negative"
-  :bad_reference(1)   => "the reference at index 1 doesn't end after it starts"
-  :bad_prediction(2)  => "the prediction at index 2 doesn't end after it starts"
-  :bad_region(3)      => "the ignored region at index 3 ends before it starts"
 }

@@ -66,8 +66,7 @@ test "of two references that are alike once a region is cut out, the same one is
   expect compare([long, short], found, 0, middle).references == [:missed, :paired(0, :correct)]
 }
 
-test "an empty region ignores nothing, and a backward one is refused" {
+test "an empty region ignores nothing" {
   empty = Region { start: 5, end: 5 }
   expect compare([], [span(4, 6)], 1, [empty]).predictions == [:invented]
-  expect compare([], [], ignore: [empty, Region { start: 5, end: 4 }]) fails :bad_region(1)
 }

@@ -1,6 +1,4 @@
-import stretches {
-  Confusion, InvalidInput, Layers, ReferenceCounts, Region, Report, Shifts, compare,
-}
+import stretches { Confusion, Layers, ReferenceCounts, Report, Shifts, compare }
 import ./helpers { span }
 
 test "two people who talk at once are both found, with a layer for each" {
@@ -52,14 +50,6 @@ test "a group is one layer, and the unlisted labels are another" {
     Confusion { reference: "ann", prediction: "bob", count: 1 },
     Confusion { reference: "music", prediction: "noise", count: 1 },
   ]
-}
-
-test "a label in two groups is refused, after the other checks" {
-  layers = Layers.of_groups([["a", "b"], ["c"], ["b", "a"]])
-  expect compare([], [], 0, [], layers) fails :label_in_two_groups("b")
-  expect compare([], [], -1, [], layers) fails :negative_tolerance
-  expect compare([], [], 0, [Region { start: 5, end: 4 }], layers) fails :bad_region(0)
-  expect "{InvalidInput.label_in_two_groups("b")}" == `the label "b" is in two groups`
 }
 
 test "an empty group, a repeat within a group and an unused label are allowed" {

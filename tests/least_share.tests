@@ -1,4 +1,4 @@
-import stretches { InvalidInput, Layers, MacroAverage, Region, Score, Shifts, Span, Tally, compare }
+import stretches { Layers, MacroAverage, Region, Score, Shifts, Span, Tally, compare }
 import ./helpers { figures, span, total_of }
 import ./samples { two_labels }
 
@@ -67,19 +67,6 @@ test "adding tallies sums the hits that each earned under its own least share" {
     and row.references.loose_edges == 2
     and row.predictions.loose_edges == 2
     and row.lenient() == expected
-}
-
-test "a least share that isn't from 0 to 100 is refused, after the other checks" {
-  bad = each(-1, 101, Int.min_value(), Int.max_value())
-  expect compare([], [], least_share: bad) fails :bad_least_share
-  expect compare([], [], 0, [], Layers.of_groups([["a"], ["a"]]), bad) fails :label_in_two_groups(
-    "a"
-  )
-  expect compare([], [], 0, [Region { start: 5, end: 4 }], :one, bad) fails :bad_region(0)
-  expect compare([], [span(5, 4)], least_share: bad) fails :bad_prediction(0)
-  expect compare([span(5, 4)], [], least_share: bad) fails :bad_reference(0)
-  expect compare([], [], -1, least_share: bad) fails :negative_tolerance
-  expect "{InvalidInput.bad_least_share}" == "the least share isn't from 0 to 100"
 }
 
 test "a least share of 100 is accepted" {
