@@ -139,19 +139,17 @@ test "it does so too with long chains of ties" (seed: u64) {
   expect_same_when_alone(in_layers(document, edit rng))
 }
 
-fn Document.moved(self, distance: Int) -> Document {
-  Document {
-    references: moved(@references, distance),
-    predictions: moved(@predictions, distance),
-    tolerance: @tolerance,
-    layers: @layers,
-    least_share: @least_share,
-    ignore: @ignore.map(each => Region { start: each.start + distance, end: each.end + distance }),
-  }
+// The same document, with each range and region given new edges in place of its start and end.
+fn Document.with_edges(self, new_edges: fn(Int, Int) -> (Int, Int)) -> Document {
+  var changed = copy self
+  for edit span in changed.references { (span.start, span.end) = new_edges(span.start, span.end) }
+  for edit span in changed.predictions { (span.start, span.end) = new_edges(span.start, span.end) }
+  for edit each in changed.ignore { (each.start, each.end) = new_edges(each.start, each.end) }
+  changed
 }
 
-fn moved(spans: [Span], distance: Int) -> List<Span> {
-  spans.map(span => Span { ..span, start: span.start + distance, end: span.end + distance })
+fn Document.moved(self, distance: Int) -> Document {
+  @with_edges((start, end) => (start + distance, end + distance))
 }
 
 test "a document gives the same report at either end of the Ints" (seed: u64) {
@@ -166,15 +164,8 @@ test "a document that's stretched over all of the Ints has the same outcomes" (s
     centered = document.moved(-page_size / 2)
     factor = Int.max_value() / (page_size / 2)
     stretched = Document {
-      references: scaled(centered.references, factor),
-      predictions: scaled(centered.predictions, factor),
+      ..centered.with_edges((start, end) => (start * factor, end * factor)),
       tolerance: centered.tolerance * factor,
-      layers: centered.layers,
-      least_share: centered.least_share,
-      ignore: centered.ignore.map(each => Region {
-        start: each.start * factor,
-        end: each.end * factor,
-      }),
     }
 
     expect stretched.report().references == document.report().references
@@ -183,44 +174,19 @@ test "a document that's stretched over all of the Ints has the same outcomes" (s
   })
 }
 
-fn scaled(spans: [Span], factor: Int) -> List<Span> {
-  spans.map(span => Span { ..span, start: span.start * factor, end: span.end * factor })
-}
-
 // Ties fall differently in the mirror, so this fails if a score is left to chance. There's no least
 // share, since a tie may decide whether a pair reaches one.
 test "a document has the same scores when it's read from right to left" (seed: u64) {
   var rng = random.new(seed)
   document = long_document(edit rng)
   tally = document.report().tally
-  in_mirror = Document {
-    references: mirrored(document.references),
-    predictions: mirrored(document.predictions),
-    tolerance: document.tolerance,
-    ignore: document.ignore.map(each => Region { start: -each.end, end: -each.start }),
-  }.report().tally
-
+  in_mirror = document.with_edges((start, end) => (-end, -start)).report().tally
   expect in_mirror.strict() == tally.strict() and in_mirror.lenient() == tally.lenient()
-}
-
-fn mirrored(spans: [Span]) -> List<Span> {
-  spans.map(span => Span { ..span, start: -span.end, end: -span.start })
 }
 
 test "how long the ignored regions are makes no difference" (seed: u64) {
   for_documents(seed, (document, edit _) => {
-    padded = Document {
-      references: document.references.map(span => document.padded_span(span)),
-      predictions: document.predictions.map(span => document.padded_span(span)),
-      tolerance: document.tolerance,
-      layers: document.layers,
-      least_share: document.least_share,
-      ignore: document.ignore.map(each => Region {
-        start: document.padded(each.start),
-        end: document.padded(each.end),
-      }),
-    }
-
+    padded = document.with_edges((start, end) => (document.padded(start), document.padded(end)))
     expect padded.report() == document.report()
   })
 }
@@ -229,10 +195,6 @@ test "how long the ignored regions are makes no difference" (seed: u64) {
 fn Document.padded(self, position: Int) -> Int {
   kept = @units(0, position).size
   kept + 10 * (position - kept)
-}
-
-fn Document.padded_span(self, span: Span) -> Span {
-  Span { ..span, start: @padded(span.start), end: @padded(span.end) }
 }
 
 test "two documents add up to what they give when they're joined" (seed: u64) {
@@ -246,11 +208,9 @@ test "two documents add up to what they give when they're joined" (seed: u64) {
 
     earlier = other.moved(-100)
     joined = Document {
+      ..document,
       references: document.references + earlier.references,
       predictions: document.predictions + earlier.predictions,
-      tolerance: document.tolerance,
-      layers: document.layers,
-      least_share: document.least_share,
       ignore: document.ignore + earlier.ignore,
     }
 
