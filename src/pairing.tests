@@ -87,9 +87,9 @@ test "nor is it searched for each phrase that could just as well take a word's p
   expect work_per_overlap(side(references), side(whole + evenly(4000, 40, 60))) <= most_work
 }
 
-// Up to three layers, such as words, sections and a whole document. A layer's ranges may be apart,
-// end to end or overlapping, and with a bend they get steadily longer or shorter.
-fn random_layers(bend: Int, edit rng: random.Rng) -> Side {
+// Up to three series of ranges, such as words, sections and a whole document. Those in a series may
+// be apart, end to end or overlapping, and with a bend they get steadily longer or shorter.
+fn random_series(bend: Int, edit rng: random.Rng) -> Side {
   var ranges = List<(Int, Int, Str)>()
   for _ in 0..=rng.below(3) {
     count = [1, 1, 20, 500, 1000, 2000, 2000, 2001][rng.below(8)]
@@ -104,14 +104,14 @@ fn random_layers(bend: Int, edit rng: random.Rng) -> Side {
 
 fn bent(position: Int, bend: Int) -> Int { position * (600_000_000 + bend * position) }
 
-test "the solver's work keeps in step with the overlaps, however ranges are layered" (seed: u64) {
+test "the solver's work keeps in step with the overlaps, however ranges are nested" (seed: u64) {
   var rng = random.new(seed)
   bend = rng.below(3) - 1
-  expect work_per_overlap(random_layers(bend, edit rng), random_layers(bend, edit rng)) <= most_work
+  expect work_per_overlap(random_series(bend, edit rng), random_series(bend, edit rng)) <= most_work
 }
 
-// One range over the whole document, and layers whose edges are on a grid, so that most moves tie.
-fn tied_layers(count: Int, edit rng: random.Rng) -> Side {
+// One range over the whole document, and series whose edges are on a grid, so that most moves tie.
+fn tied_series(count: Int, edit rng: random.Rng) -> Side {
   var ranges = evenly(1, 0, 200_000)
   for _ in 0..count {
     stride = [10, 20, 40][rng.below(3)]
@@ -125,5 +125,5 @@ fn tied_layers(count: Int, edit rng: random.Rng) -> Side {
 test "it does so too when both sides have a long range, and most moves tie" (seed: u64) {
   set_time_limit(120s)
   var rng = random.new(seed)
-  expect work_per_overlap(tied_layers(2, edit rng), tied_layers(1, edit rng)) <= most_work
+  expect work_per_overlap(tied_series(2, edit rng), tied_series(1, edit rng)) <= most_work
 }

@@ -79,7 +79,7 @@ test "nor does it in a document with long chains of ties" (seed: u64) {
 }
 
 // Random documents seldom have two ranges that differ only in what's ignored.
-test "two rivals fare the same in either order, wherever they meet an ignored region" {
+test "two ranges on one side fare the same in either order, wherever they meet an ignored region" {
   var spans = List<Span>()
   for end in 1..=6 {
     for start in 0..end { spans.push(Span { start, end, label: "a" }) }
