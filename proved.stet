@@ -1,5 +1,5 @@
 // Laws about several calls. This file is only here for its proofs, and users can't import it.
-import ./src/label_rows { is_sum }
+import ./src/columns { ShiftColumn, is_row_sum, shift_cell }
 import ./src/macro_average { are_in_order, more_hits_never_lower_it }
 import ./src/proofs/raised_share {
   has_no_fewer_shortfalls, more_fall_short_of_more, nothing_falls_short_of_zero, rows_line_up,
@@ -217,7 +217,7 @@ pub fn totals_are_sums(a: Tally, b: Tally) -> Tally {
 
   claim every label: Text {
     (result.row(label) is none) == (a.row(label) is none and b.row(label) is none)
-      and is_sum(a.row_or_empty(label), b.row_or_empty(label), result.row_or_empty(label))
+      and is_row_sum(a.row_or_empty(label), b.row_or_empty(label), result.row_or_empty(label))
   }
 
   var total = copy a
@@ -237,10 +237,9 @@ spec fn is_nothing(shifts: Shifts) -> Bool {
 }
 
 spec fn shifts_add_up(a: Shifts, b: Shifts, sum: Shifts) -> Bool {
-  sum.early == a.early + b.early
-    and sum.exact == a.exact + b.exact
-    and sum.late == a.late + b.late
-    and sum.total == a.total + b.total
+  every column: ShiftColumn {
+    shift_cell(sum, column) == shift_cell(a, column) + shift_cell(b, column)
+  }
 }
 
 spec fn scores_add_up(a: Score, b: Score, sum: Score) -> Bool {

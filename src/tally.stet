@@ -1,8 +1,9 @@
 // The results of any number of documents. A Tally holds only counts and sums, so adding two gives
 // what one long document would have.
+import ./columns { column_total, have_totals }
 import ./counts { Counts, Score }
 import ./habits { Shifts }
-import ./label_rows { LabelRow, Rows, add_up_to_counts, add_up_to_shifts, are_in_use }
+import ./label_rows { LabelRow, Rows, are_in_use }
 import ./macro_average { MacroAverage }
 import ./marks { Mark, is_below_share, reaches_share, shifts }
 import ./outcomes { PredictionOutcome, ReferenceOutcome, agree }
@@ -25,9 +26,8 @@ pub type Tally {
 }
   claim every _, count in @confused { count > 0 }
   claim are_in_use(@by_label)
-  claim add_up_to_counts(@by_label.values(), @counts)
-  claim add_up_to_shifts(@by_label.values(), @starts, @ends)
-  claim @by_label.values().sum(row => row.below_share) == @below_share <= @counts.loose_edges
+  claim have_totals(@by_label.values(), @counts, @starts, @ends, @below_share)
+  claim @below_share <= @counts.loose_edges
 
 // How many references with one label were paired with a prediction that has another.
 pub data Confusion { reference: Text, prediction: Text, count: Int }
@@ -90,6 +90,13 @@ pub fn of_document(
       tally.times_confused(labels) == mistaken[..index].count(each => each == some(labels))
     }
 
+    invariant have_totals(
+      tally.by_label.values(),
+      tally.counts,
+      tally.starts,
+      tally.ends,
+      tally.below_share,
+    )
     invariant every label: Text { tally.row_or_empty(label).below_share == 0 }
     invariant tally.starts.are_of(starts[..index]) and tally.ends.are_of(ends[..index])
     invariant every label: Text {
@@ -136,9 +143,8 @@ fn Tally.record_shortfalls(
   claim has_shortfalls_of(self, expected, short) and @differs_only_in_shortfalls(old self)
 
   for index, outcome in outcomes {
-    invariant are_in_use(@by_label) and add_up_to_counts(@by_label.values(), @counts)
-    invariant add_up_to_shifts(@by_label.values(), @starts, @ends)
-    invariant @by_label.values().sum(row => row.below_share) == @below_share
+    invariant are_in_use(@by_label)
+    invariant have_totals(@by_label.values(), @counts, @starts, @ends, @below_share)
     invariant @differs_only_in_shortfalls(old self)
     invariant @below_share == short[..index].count(is_short => is_short)
     invariant every label: Text {
@@ -158,6 +164,9 @@ fn Tally.record_shortfalls(
       @by_label[references[index].label].below_share += 1
     }
   }
+
+  prove column_total(@by_label.values(), :below_share)
+    <= column_total(@by_label.values(), :paired_references(:loose_edges))
 }
 
 fn Tally.record_shifts(edit self, label: Str, start: i128, end: i128) {
@@ -216,8 +225,7 @@ pub fn Tally.rows(self) -> List<LabelRow> {
     every earlier in result[..j] { earlier.label < row.label }
   }
 
-  claim add_up_to_counts(result, @counts) and add_up_to_shifts(result, @starts, @ends)
-  claim result.sum(row => row.below_share) == @below_share
+  claim have_totals(result, @counts, @starts, @ends, @below_share)
 
   var rows = @by_label.values()
   rows.sort_by(row => row.label[..])
