@@ -107,3 +107,17 @@ pub spec fn outcomes_in(
     :starts(_) | :ends(_) | :below_share => 0
   }
 }
+
+pub proof fn rows_match_counts(
+  rows: [LabelRow],
+  counts: Counts,
+  of_references: [ReferenceOutcome],
+  of_predictions: [PredictionOutcome],
+) {
+  require counts.are_of(of_references, of_predictions)
+  require every column: Column {
+    column_total(rows, column) == outcomes_in(column, of_references, of_predictions)
+  }
+
+  claim have_totals(rows, counts, Shifts {}, Shifts {}, 0)
+}

@@ -150,18 +150,17 @@ pub spec fn Input.shortfalls(self, outcomes: [ReferenceOutcome]) -> List<Bool> {
   })
 }
 
-pub spec fn has_shortfalls_of(tally: Tally, expected: [Str], shortfalls: [Bool]) -> Bool {
+pub spec fn has_shortfalls_of(tally: Tally, reference_labels: [Str], shortfalls: [Bool]) -> Bool {
   tally.below_share == shortfalls.count(is_short => is_short) and every label: Text {
     tally.row_or_empty(label).below_share
-      == only_for(label, expected, shortfalls, false).count(is_short => is_short)
+      == only_for(label, reference_labels, shortfalls, false).count(is_short => is_short)
   }
 }
 
-// `expected` and `found` are the labels of the references and of the predictions.
 pub spec fn has_rows_of(
   tally: Tally,
-  expected: [Str],
-  found: [Str],
+  reference_labels: [Str],
+  prediction_labels: [Str],
   of_references: [ReferenceOutcome],
   of_predictions: [PredictionOutcome],
   starts: [Int?],
@@ -169,10 +168,10 @@ pub spec fn has_rows_of(
 ) -> Bool {
   every label: Text {
     row = tally.row_or_empty(label)
-    row.references.are_of(only_for(label, expected, of_references, :ignored))
-      and row.predictions.are_of(only_for(label, found, of_predictions, :ignored))
-      and row.starts.are_of(only_for(label, expected, starts, none))
-      and row.ends.are_of(only_for(label, expected, ends, none))
+    row.references.are_of(only_for(label, reference_labels, of_references, :ignored))
+      and row.predictions.are_of(only_for(label, prediction_labels, of_predictions, :ignored))
+      and row.starts.are_of(only_for(label, reference_labels, starts, none))
+      and row.ends.are_of(only_for(label, reference_labels, ends, none))
   }
 }
 
