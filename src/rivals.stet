@@ -5,7 +5,7 @@ import ./outcomes { PredictionOutcome, ReferenceOutcome }
 
 // As much of an outcome as matters here. A merge or a split is no sign of a rival: a graze can make
 // one, so going by those would hide just the errors that reach a neighbor.
-pub type Standing = paired(Size) | left_over | ignored
+pub type Standing = paired | left_over | ignored
 
 // For each reference, whether it's in a pair that has a rival.
 pub fn of_pairs(
@@ -19,18 +19,18 @@ pub fn of_pairs(
   proved require references.size == of_references.size and predictions.size == of_predictions.size
   claim are_rivalries(result, references, predictions, of_references, of_predictions)
 
-  expected = of_references.map(standing_of_reference)
-  found = of_predictions.map(standing_of_prediction)
+  reference_standings = of_references.map(standing_of_reference)
+  prediction_standings = of_predictions.map(standing_of_prediction)
   List.filled_by(references.size, i => {
     :paired(j, _) = of_references[i] else return false
-    has_rival(i, references, expected, predictions[j], neighbors.of_predictions[j])
-      or has_rival(j, predictions, found, references[i], neighbors.of_references[i])
+    has_rival(i, references, reference_standings, predictions[j], neighbors.of_predictions[j])
+      or has_rival(j, predictions, prediction_standings, references[i], neighbors.of_references[i])
   })
 }
 
 pub fn standing_of_reference(outcome: ReferenceOutcome) -> Standing {
   match outcome {
-    :paired(partner, _) => :paired(partner)
+    :paired(_, _) => :paired
     :merged(_) | :missed => :left_over
     :ignored => :ignored
   }
@@ -38,7 +38,7 @@ pub fn standing_of_reference(outcome: ReferenceOutcome) -> Standing {
 
 pub fn standing_of_prediction(outcome: PredictionOutcome) -> Standing {
   match outcome {
-    :paired(partner, _) => :paired(partner)
+    :paired(_, _) => :paired
     :split(_) | :invented => :left_over
     :ignored => :ignored
   }
@@ -75,16 +75,16 @@ pub spec fn are_rivalries(
   of_references: [ReferenceOutcome],
   of_predictions: [PredictionOutcome],
 ) -> Bool {
-  expected = of_references.map(standing_of_reference)
-  found = of_predictions.map(standing_of_prediction)
+  reference_standings = of_references.map(standing_of_reference)
+  prediction_standings = of_predictions.map(standing_of_prediction)
   flags.size == references.size == of_references.size
     and predictions.size == of_predictions.size
     and every i, outcome in of_references {
       flags[i]
         == (outcome is :paired(j, _)
           and j < predictions.size
-          and (has_rival_anywhere(i, references, expected, predictions[j])
-            or has_rival_anywhere(j, predictions, found, references[i])))
+          and (has_rival_anywhere(i, references, reference_standings, predictions[j])
+            or has_rival_anywhere(j, predictions, prediction_standings, references[i])))
     }
 }
 
