@@ -150,8 +150,11 @@ pub fn compare(
     marks_of(predictions, numbers.of_predictions, regions, tolerance),
     j => edges(predictions[j]),
   )
-  pairs = pairing.pair(expected, found, tolerance)
-  neighbors = Neighbors(expected, found)
+  options = expected.neighbors(found)
+  pairs = pairing.pair(expected, found, options, tolerance)
+
+  // The predictions' neighbors are only found now, so that they don't add to the solver's memory.
+  neighbors = Neighbors { of_references: options, of_predictions: found.neighbors(expected) }
   of_references = outcomes.of_references(expected, found, neighbors, pairs, tolerance)
   of_predictions = outcomes.of_predictions(expected, found, neighbors, pairs, tolerance)
   has_rival = rivals.of_pairs(expected.marks, found.marks, neighbors, of_references, of_predictions)

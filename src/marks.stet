@@ -73,15 +73,6 @@ pub fn Side.new(take marks: List<Mark>, uncut_edges: fn(Size) -> (Int, Int)) -> 
 // For each mark of either side, the indexes of the other side's marks that overlap it.
 pub data Neighbors { of_references: List<List<Size>>, of_predictions: List<List<Size>> }
 
-pub fn Neighbors.new(references: Side, predictions: Side) -> Neighbors {
-  claim result.are_of(references.marks, predictions.marks)
-
-  Neighbors {
-    of_references: references.neighbors(predictions),
-    of_predictions: predictions.neighbors(references),
-  }
-}
-
 // For each of this side's marks, the indexes of the other side's marks that overlap it, by
 // position. It takes time in proportion to the marks and the overlaps.
 pub fn Side.neighbors(self, other: Side) -> List<List<Size>> {

@@ -1,7 +1,7 @@
 // Pairs references with predictions, one to one, for the greatest total overlap.
 import random
 import ./assignment
-import ./marks { Mark, Point, Side, overlap, shifts }
+import ./marks { Mark, Point, Side, list_overlaps, overlap, shifts }
 import ./optimal { Pairing, Prices, is_best, points_back }
 import ./weight { Weight }
 
@@ -20,7 +20,9 @@ pub fn fit(reference: Mark, prediction: Mark, tolerance: Int) -> Fit {
   fit_for(reference.label == prediction.label, start.abs() <= tolerance and end.abs() <= tolerance)
 }
 
-pub fn pair(references: Side, predictions: Side, tolerance: Int) -> Pairing {
+// `options` has each reference's neighbors, as `Side.neighbors` gives them.
+pub fn pair(references: Side, predictions: Side, options: [List<Size>], tolerance: Int) -> Pairing {
+  proved require list_overlaps(options, references.marks, predictions.marks)
   claim result.of_references.size == references.marks.size
   claim result.of_predictions.size == predictions.marks.size
   claim points_back(result.of_references, result.of_predictions)
@@ -30,7 +32,6 @@ pub fn pair(references: Side, predictions: Side, tolerance: Int) -> Pairing {
     if partner is some(j) { overlap(references.marks[i], predictions.marks[j]) > 0 }
   }
 
-  options = references.neighbors(predictions)
   order = placing_order(references, predictions, options)
   solved = assignment.solve(order, options, predictions.marks.size, (row, column) => {
     weigh(references.marks[row], predictions.marks[column], tolerance)

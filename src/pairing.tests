@@ -4,8 +4,12 @@ fn side(ranges: [(Int, Int, Str)]) -> Side {
   Side(ranges.map(((start, end, label)) => Mark { start, end, label }), _ => (0, 0))
 }
 
+fn pair_sides(references: Side, predictions: Side, tolerance: Int) -> Pairing {
+  pair(references, predictions, references.neighbors(predictions), tolerance)
+}
+
 fn partners(references: [(Int, Int, Str)], predictions: [(Int, Int, Str)]) -> List<Size?> {
-  pair(side(references), side(predictions), 0).of_references
+  pair_sides(side(references), side(predictions), 0).of_references
 }
 
 test "taking the largest overlap first would lose" {
@@ -23,7 +27,7 @@ test "a tie in overlap goes to the right label, and then to the closer edges" {
 
 test "a tie in overlap goes to a correct pair before closer edges" {
   predictions = side([(10, 23, "a"), (8, 22, "a")])
-  expect pair(side([(10, 20, "a")]), predictions, 2).of_references == [1]
+  expect pair_sides(side([(10, 20, "a")]), predictions, 2).of_references == [1]
 }
 
 test "closeness adds the distance between the starts to that between the ends" {
