@@ -13,8 +13,8 @@ import ./src/marks { Mark, Neighbors, Side }
 import ./src/outcomes
 import ./src/pairing
 import ./src/proofs/marks_of_spans {
-  are_marks_of, best_pairing_shares_most, leftovers_measure_the_same, pairs_measure_the_same,
-  rivals_are_the_same, shares_measure_the_same,
+  Marked, are_marks_of, best_pairing_shares_most, leftovers_measure_the_same,
+  pairs_measure_the_same, rivals_are_the_same, shares_measure_the_same,
 }
 import ./src/rivals
 import ./src/rules
@@ -162,7 +162,8 @@ pub fn compare(
     expected.marks, found.marks, of_references, of_predictions, has_rival, least_share,
   )
 
-  proof pairs_measure_the_same(expected.marks, found.marks, references, predictions, ignore, layers)
+  spec marked = Marked(input, expected.marks, found.marks)
+  proof pairs_measure_the_same(marked)
   prove expected.marks.map(mark => mark.label) == references.map(span => span.label)
   prove found.marks.map(mark => mark.label) == predictions.map(span => span.label)
   prove expected.marks.map(mark => mark.start) == input.starts_once_cut(references)
@@ -170,19 +171,11 @@ pub fn compare(
   prove expected.marks.map(mark => mark.end) == input.ends_once_cut(references)
   prove found.marks.map(mark => mark.end) == input.ends_once_cut(predictions)
   prove rules.partners_of_references(of_references) == pairs.of_references
-  proof leftovers_measure_the_same(
-    expected.marks, found.marks, references, predictions, ignore, layers, pairs.of_predictions,
-  )
-  proof leftovers_measure_the_same(
-    found.marks, expected.marks, predictions, references, ignore, layers, pairs.of_references,
-  )
-  proof best_pairing_shares_most(
-    expected.marks, found.marks, references, predictions, ignore, layers, pairs.of_references,
-  )
-  proof shares_measure_the_same(expected.marks, found.marks, input, of_references)
-  proof rivals_are_the_same(
-    has_rival, expected.marks, found.marks, input, of_references, of_predictions,
-  )
+  proof leftovers_measure_the_same(marked, pairs.of_predictions)
+  proof leftovers_measure_the_same(marked.swapped(), pairs.of_references)
+  proof best_pairing_shares_most(marked, pairs.of_references)
+  proof shares_measure_the_same(marked, of_references)
+  proof rivals_are_the_same(marked, has_rival, of_references, of_predictions)
 
   Report { references: of_references, predictions: of_predictions, tally: summed }
 }

@@ -19,13 +19,7 @@ pub spec data Input {
 
 // No other pairing has more overlap within the layers and outside the ignored regions.
 pub spec fn Input.has_greatest_overlap(self, report: Report) -> Bool {
-  shares_most(
-    @references,
-    @predictions,
-    @ignore,
-    @layers,
-    partners_of_references(report.references),
-  )
+  @shares_most(partners_of_references(report.references))
 }
 
 // Each pair overlaps within a layer, and its fit follows from its labels and edges.
@@ -71,7 +65,7 @@ pub spec fn Input.has_right_merges(self, report: Report) -> Bool {
     if report.references.get(i) is some(outcome) and outcome is :merged(_) | :missed {
       is_absorber(
         merged_into(outcome),
-        units_beyond(span, @predictions, partners, @references, @ignore, @layers),
+        @units_beyond(span, @predictions, partners, @references),
         kept_units(@ignore, span.start, span.end),
         @tolerance,
       )
@@ -86,7 +80,7 @@ pub spec fn Input.has_right_splits(self, report: Report) -> Bool {
     if report.predictions.get(j) is some(outcome) and outcome is :split(_) | :invented {
       is_absorber(
         split_from(outcome),
-        units_beyond(span, @references, partners, @predictions, @ignore, @layers),
+        @units_beyond(span, @references, partners, @predictions),
         kept_units(@ignore, span.start, span.end),
         @tolerance,
       )
@@ -145,8 +139,8 @@ pub spec fn Input.shortfalls(self, outcomes: [ReferenceOutcome]) -> List<Bool> {
     outcomes.get(i) is some(:paired(j, :loose_edges))
       and 0 <= i < @references.size
       and j < @predictions.size
-      and 100 * shared_units(@references[i], @predictions[j], @ignore, @layers)
-        < @least_share * covered_units(@references[i], @predictions[j], @ignore)
+      and 100 * @shared_units(@references[i], @predictions[j])
+        < @least_share * @covered_units(@references[i], @predictions[j])
   })
 }
 
@@ -244,9 +238,9 @@ pub spec fn Input.is_rival(
   paired: Span,
   partner: Span,
 ) -> Bool {
-  units = shared_units(partner, other, @ignore, @layers)
+  units = @shared_units(partner, other)
   is_half_inside = 2 * units >= kept_units(@ignore, other.start, other.end)
-  is_tied = other.label == paired.label and units == shared_units(partner, paired, @ignore, @layers)
+  is_tied = other.label == paired.label and units == @shared_units(partner, paired)
   units > 0 and ((is_left_over and is_half_inside) or is_tied)
 }
 
@@ -259,28 +253,28 @@ pub spec fn Input.ends_once_cut(self, spans: [Span]) -> List<Int> {
 }
 
 // How many units are in both ranges, and aren't ignored. Ranges in different layers share none.
-pub spec fn shared_units(a: Span, b: Span, ignore: [Region], layers: Layers) -> Int {
-  if not layers.join(a.label, b.label) { return 0 }
-  kept_units(ignore, max(a.start, b.start), min(a.end, b.end))
+pub spec fn Input.shared_units(self, a: Span, b: Span) -> Int {
+  if not @layers.join(a.label, b.label) { return 0 }
+  kept_units(@ignore, max(a.start, b.start), min(a.end, b.end))
 }
 
 // How many units that aren't ignored are in either of two ranges that overlap.
-pub spec fn covered_units(a: Span, b: Span, ignore: [Region]) -> Int {
-  kept_units(ignore, min(a.start, b.start), max(a.end, b.end))
+pub spec fn Input.covered_units(self, a: Span, b: Span) -> Int {
+  kept_units(@ignore, min(a.start, b.start), max(a.end, b.end))
 }
 
 // How many units that aren't ignored lie between two edges. It's negative if `to` comes first.
-pub spec fn shift(from: Int, to: Int, ignore: [Region]) -> Int {
-  kept_units(ignore, from, to) - kept_units(ignore, to, from)
+pub spec fn Input.shift(self, from: Int, to: Int) -> Int {
+  kept_units(@ignore, from, to) - kept_units(@ignore, to, from)
 }
 
 // Whether two ranges overlap, and the fit says just what's wrong with the label and the edges.
 spec fn Input.is_fair_pair(self, reference: Span, prediction: Span, fit: Fit) -> Bool {
   has_right_label = reference.label == prediction.label
-  has_right_edges = -@tolerance <= shift(reference.start, prediction.start, @ignore) <= @tolerance
-    and -@tolerance <= shift(reference.end, prediction.end, @ignore) <= @tolerance
+  has_right_edges = -@tolerance <= @shift(reference.start, prediction.start) <= @tolerance
+    and -@tolerance <= @shift(reference.end, prediction.end) <= @tolerance
 
-  shared_units(reference, prediction, @ignore, @layers) > 0
+  @shared_units(reference, prediction) > 0
     and (fit is :correct | :loose_edges) == has_right_label
     and (fit is :correct | :wrong_label) == has_right_edges
 }
@@ -293,35 +287,22 @@ pub spec fn partners_of_predictions(outcomes: [PredictionOutcome]) -> List<Size?
   outcomes.map(outcome => if outcome is :paired(index, _) { some(index) } else { none })
 }
 
-pub spec fn total_shared(
-  references: [Span],
-  predictions: [Span],
-  ignore: [Region],
-  layers: Layers,
-  partners: [Size?],
-) -> Int {
+pub spec fn Input.total_shared(self, partners: [Size?]) -> Int {
   if partners.is_empty() { return 0 }
   i = partners.size - 1
-  earlier = total_shared(references, predictions, ignore, layers, partners[..i])
-  if partners[i] is some(j) and i < references.size and j < predictions.size {
-    earlier + shared_units(references[i], predictions[j], ignore, layers)
+  earlier = @total_shared(partners[..i])
+  if partners[i] is some(j) and i < @references.size and j < @predictions.size {
+    earlier + @shared_units(@references[i], @predictions[j])
   } else {
     earlier
   }
 }
 
 // Whether no way of pairing the ranges one to one has more units in common than this one.
-pub spec fn shares_most(
-  references: [Span],
-  predictions: [Span],
-  ignore: [Region],
-  layers: Layers,
-  partners: [Size?],
-) -> Bool {
+pub spec fn Input.shares_most(self, partners: [Size?]) -> Bool {
   every other: List<Size?> {
-    if is_one_to_one(other, references.size, predictions.size) {
-      total_shared(references, predictions, ignore, layers, other)
-        <= total_shared(references, predictions, ignore, layers, partners)
+    if is_one_to_one(other, @references.size, @predictions.size) {
+      @total_shared(other) <= @total_shared(partners)
     }
   }
 }
@@ -337,23 +318,22 @@ pub spec fn split_from(outcome: PredictionOutcome) -> Size? {
 // For each of the other side's ranges, the units that it shares with a leftover and not with its
 // own partner, which `partners` gives as an index into `own`. One with no partner takes in nothing,
 // and nor does one in another layer.
-pub spec fn units_beyond(
+pub spec fn Input.units_beyond(
+  self,
   leftover: Span,
   others: [Span],
   partners: [Size?],
   own: [Span],
-  ignore: [Region],
-  layers: Layers,
 ) -> List<Int> {
   range_list(0, others.size).map(j => {
     if 0 <= j < others.size
         and partners.get(j) is some(some(k))
         and k < own.size
-        and layers.join(leftover.label, others[j].label) {
+        and @layers.join(leftover.label, others[j].label) {
       start = max(leftover.start, others[j].start)
       end = min(leftover.end, others[j].end)
-      kept_units(ignore, start, end)
-        - kept_units(ignore, max(start, own[k].start), min(end, own[k].end))
+      kept_units(@ignore, start, end)
+        - kept_units(@ignore, max(start, own[k].start), min(end, own[k].end))
     } else {
       0
     }
