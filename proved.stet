@@ -1,6 +1,6 @@
 // Laws about several calls. This file is only here for its proofs, and users can't import it.
 import ./src/columns { ShiftColumn, is_row_sum, shift_cell }
-import ./src/macro_average { are_in_order, more_hits_never_lower_it }
+import ./src/macro_average { are_in_order, has_no_more_hits, more_hits_never_lower_it }
 import ./src/proofs/raised_share {
   has_no_fewer_shortfalls, more_fall_short_of_more, nothing_falls_short_of_zero, rows_line_up,
   the_rest_is_unchanged,
@@ -10,18 +10,12 @@ import ./stretches { Counts, LabelRow, Layers, Score, Shifts, Span, Region, Tall
 
 // Both scores divide by the same numbers, so more hits is a higher score, even after rounding.
 pub proof fn lenient_is_never_below_strict(tally: Tally) {
-  claim tally.lenient().hits >= tally.strict().hits >= 0
-  claim tally.lenient().references == tally.strict().references
-  claim tally.lenient().predictions == tally.strict().predictions
-  claim is_at_most(tally.strict().precision(), tally.lenient().precision())
-  claim is_at_most(tally.strict().recall(), tally.lenient().recall())
-  claim is_at_most(tally.strict().f1(), tally.lenient().f1())
+  claim has_no_more_hits(tally.strict(), tally.lenient())
+  claim is_no_higher(tally.strict(), tally.lenient())
 }
 
 pub proof fn nor_is_it_for_any_label(row: LabelRow) {
-  claim is_at_most(row.strict().precision(), row.lenient().precision())
-  claim is_at_most(row.strict().recall(), row.lenient().recall())
-  claim is_at_most(row.strict().f1(), row.lenient().f1())
+  claim is_no_higher(row.strict(), row.lenient())
 }
 
 pub proof fn nor_is_it_for_the_macro_average(tally: Tally) {
@@ -34,7 +28,14 @@ pub proof fn nor_is_it_for_the_macro_average(tally: Tally) {
   )
 }
 
-// Two scores are both none, or else in this order.
+spec fn is_no_higher(low: Score, high: Score) -> Bool {
+  low.hits <= high.hits
+    and is_at_most(low.precision(), high.precision())
+    and is_at_most(low.recall(), high.recall())
+    and is_at_most(low.f1(), high.f1())
+}
+
+// Two figures are both none, or else in this order.
 spec fn is_at_most(low: F64?, high: F64?) -> Bool {
   (low is none) == (high is none) and 0.0 <= (low else 0.0) <= (high else 0.0)
 }
@@ -183,16 +184,8 @@ pub proof fn shortfalls_only_lower_lenient_scores(before: Tally, after: Tally) {
 }
 
 proof fn fewer_hits_score_no_higher(low: Score, high: Score) {
-  require 0 <= low.hits <= high.hits
-  require 0 <= low.references == high.references, 0 <= low.predictions == high.predictions
+  require has_no_more_hits(low, high)
   claim is_no_higher(low, high)
-}
-
-spec fn is_no_higher(low: Score, high: Score) -> Bool {
-  low.hits <= high.hits
-    and is_at_most(low.precision(), high.precision())
-    and is_at_most(low.recall(), high.recall())
-    and is_at_most(low.f1(), high.f1())
 }
 
 // `Tally.rows` claims the same of their counts and shifts.

@@ -52,7 +52,8 @@ proof fn figures_keep_order(low: Score, high: Score) {
   claim 0.0 <= (low.f1() else 0.0) <= (high.f1() else 0.0) <= largest_figure
 }
 
-spec fn has_no_more_hits(low: Score, high: Score) -> Bool {
+// Whether two scores are out of the same totals, and `low` has no more hits than `high`.
+pub spec fn has_no_more_hits(low: Score, high: Score) -> Bool {
   0 <= low.hits <= high.hits
     and 0 <= low.references == high.references
     and 0 <= low.predictions == high.predictions
