@@ -5,19 +5,20 @@ pub module
 
 import ./src/counts
 import ./src/habits
-import ./src/ignored { Ignored, is_all_ignored, is_nearly_ignored }
+import ./src/ignored
 import ./src/label_rows
 import ./src/layers as layering
 import ./src/macro_average
-import ./src/marks { Mark, Neighbors, Side }
+import ./src/marks { Neighbors }
 import ./src/outcomes
 import ./src/pairing
 import ./src/proofs/marks_of_spans {
-  Marked, are_marks_of, best_pairing_shares_most, leftovers_measure_the_same,
+  Marked, best_pairing_shares_most, labels_and_edges_are_the_same, leftovers_measure_the_same,
   pairs_measure_the_same, rivals_are_the_same, shares_measure_the_same,
 }
 import ./src/rivals
 import ./src/rules
+import ./src/sides
 import ./src/summary as tables
 import ./src/tally
 
@@ -133,43 +134,34 @@ pub fn compare(
   claim if succeeds { input.has_right_rows(result) }
   claim if succeeds { input.has_right_shortfalls(result) }
 
-  if tolerance < 0 { fail :negative_tolerance }
-
-  // A span with no length overlaps nothing, so even a perfect prediction of it would be an error.
-  if references.find_where(has_no_length) is some(index) { fail :bad_reference(index) }
-  if predictions.find_where(has_no_length) is some(index) { fail :bad_prediction(index) }
-  if ignore.find_where(is_backward) is some(index) { fail :bad_region(index) }
-  if layering.repeated_label(layers) is some(label) { fail :label_in_two_groups(label) }
-  if not (0 <= least_share <= 100) { fail :bad_least_share }
-
-  regions = Ignored(ignore)
-  numbers = layering.numbers(layers, references, predictions)
-  expected =
-    Side(marks_of(references, numbers.of_references, regions, tolerance), i => edges(references[i]))
-  found = Side(
-    marks_of(predictions, numbers.of_predictions, regions, tolerance),
-    j => edges(predictions[j]),
-  )
-  options = expected.neighbors(found)
-  pairs = pairing.pair(expected, found, options, tolerance)
+  refuse_bad_input(references, predictions, tolerance, ignore, layers, least_share)
+  (reference_side, prediction_side) =
+    sides.of_spans(references, predictions, tolerance, ignore, layers)
+  options = reference_side.neighbors(prediction_side)
+  pairs = pairing.pair(reference_side, prediction_side, options, tolerance)
 
   // The predictions' neighbors are only found now, so that they don't add to the solver's memory.
-  neighbors = Neighbors { of_references: options, of_predictions: found.neighbors(expected) }
-  of_references = outcomes.of_references(expected, found, neighbors, pairs, tolerance)
-  of_predictions = outcomes.of_predictions(expected, found, neighbors, pairs, tolerance)
-  has_rival = rivals.of_pairs(expected.marks, found.marks, neighbors, of_references, of_predictions)
+  neighbors = Neighbors {
+    of_references: options,
+    of_predictions: prediction_side.neighbors(reference_side),
+  }
+
+  reference_marks = reference_side.marks
+  prediction_marks = prediction_side.marks
+  of_references =
+    outcomes.of_references(reference_marks, prediction_marks, neighbors, pairs, tolerance)
+  of_predictions =
+    outcomes.of_predictions(reference_marks, prediction_marks, neighbors, pairs, tolerance)
+  has_rival =
+    rivals.of_pairs(reference_marks, prediction_marks, neighbors, of_references, of_predictions)
   summed = tally.of_document(
-    expected.marks, found.marks, of_references, of_predictions, has_rival, least_share,
+    reference_marks, prediction_marks, of_references, of_predictions, has_rival, least_share,
   )
 
-  spec marked = Marked(input, expected.marks, found.marks)
+  // The steps above make claims about marks, and these lemmas carry them over to the spans.
+  spec marked = Marked(input, reference_marks, prediction_marks)
   proof pairs_measure_the_same(marked)
-  prove expected.marks.map(mark => mark.label) == references.map(span => span.label)
-  prove found.marks.map(mark => mark.label) == predictions.map(span => span.label)
-  prove expected.marks.map(mark => mark.start) == input.starts_once_cut(references)
-  prove found.marks.map(mark => mark.start) == input.starts_once_cut(predictions)
-  prove expected.marks.map(mark => mark.end) == input.ends_once_cut(references)
-  prove found.marks.map(mark => mark.end) == input.ends_once_cut(predictions)
+  proof labels_and_edges_are_the_same(marked)
   prove rules.partners_of_references(of_references) == pairs.of_references
   proof leftovers_measure_the_same(marked, pairs.of_predictions)
   proof leftovers_measure_the_same(marked.swapped(), pairs.of_references)
@@ -183,35 +175,24 @@ pub fn compare(
 // The scores, categories, edges and confused labels, as plain-text tables.
 pub fn summary(total: Tally) -> Text { tables.of(total) }
 
-fn edges(span: Span) -> (Int, Int) { (span.start, span.end) }
+fn refuse_bad_input(
+  references: [Span],
+  predictions: [Span],
+  tolerance: Int,
+  ignore: [Region],
+  layers: Layers,
+  least_share: Int,
+) fails InvalidInput {
+  if tolerance < 0 { fail :negative_tolerance }
+
+  // A span with no length overlaps nothing, so even a perfect prediction of it would be an error.
+  if references.find_where(has_no_length) is some(index) { fail :bad_reference(index) }
+  if predictions.find_where(has_no_length) is some(index) { fail :bad_prediction(index) }
+  if ignore.find_where(is_backward) is some(index) { fail :bad_region(index) }
+  if layering.repeated_label(layers) is some(label) { fail :label_in_two_groups(label) }
+  if not (0 <= least_share <= 100) { fail :bad_least_share }
+}
 
 fn has_no_length(span: Span) -> Bool { span.end <= span.start }
 
 fn is_backward(region: Region) -> Bool { region.end < region.start }
-
-fn marks_of(spans: [Span], layers: [Size], regions: Ignored, tolerance: Int) -> List<Mark> {
-  proved require tolerance >= 0 and every span in spans { span.start < span.end }
-  proved require layers.size == spans.size
-  claim are_marks_of(result, spans, regions.regions)
-  claim every i, layer in layers { result[i].layer == layer }
-  claim every i, span in spans {
-    result[i].is_excusable == is_nearly_ignored(regions.regions, span.start, span.end, tolerance)
-  }
-
-  claim every i, span in spans {
-    if is_all_ignored(regions.regions, span.start, span.end) {
-      result[i].is_excusable and result[i].start == result[i].end
-    }
-  }
-
-  List.filled_by(spans.size, index => {
-    span = spans[index]
-    Mark {
-      start: regions.closed_up(span.start),
-      end: regions.closed_up(span.end),
-      label: span.label,
-      layer: layers[index],
-      is_excusable: regions.nearly_covers(span.start, span.end, tolerance),
-    }
-  })
-}

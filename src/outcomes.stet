@@ -1,5 +1,5 @@
 // Puts each range in its category, once the pairs are known.
-import ./marks { Mark, Neighbors, Side, lists_all, lists_only, overlap }
+import ./marks { Mark, Neighbors, lists_all, lists_only, overlap }
 import ./optimal { Pairing }
 import ./pairing { Fit, fit }
 import ./rules { is_absorber, merged_into, split_from }
@@ -19,49 +19,48 @@ pub type PredictionOutcome =
   | ignored
 
 pub fn of_references(
-  references: Side,
-  predictions: Side,
+  references: [Mark],
+  predictions: [Mark],
   neighbors: Neighbors,
   pairs: Pairing,
   tolerance: Int,
 ) -> List<ReferenceOutcome> {
-  require pairs.of_references.size == references.marks.size
-  proved require neighbors.are_of(references.marks, predictions.marks)
-  claim result.size == references.marks.size
+  require pairs.of_references.size == references.size
+  proved require neighbors.are_of(references, predictions)
+  claim result.size == references.size
   claim every i, outcome in result {
     match outcome {
       :paired(j, how) => pairs.of_references[i] == j
-        and j < predictions.marks.size
-        and how == fit(references.marks[i], predictions.marks[j], tolerance)
-      else =>
-        pairs.of_references[i] is none and (outcome is :ignored) == references.marks[i].is_excusable
+        and j < predictions.size
+        and how == fit(references[i], predictions[j], tolerance)
+      else => pairs.of_references[i] is none and (outcome is :ignored) == references[i].is_excusable
     }
   }
 
-  claim every i, mark in references.marks {
+  claim every i, mark in references {
     if result[i] is :merged(_) | :missed {
       is_absorber(
         merged_into(result[i]),
-        amounts_beyond(mark, predictions.marks, pairs.of_predictions, references.marks),
+        amounts_beyond(mark, predictions, pairs.of_predictions, references),
         max(mark.end - mark.start, 0),
         tolerance,
       )
     }
   }
 
-  List<ReferenceOutcome>.filled_by(references.marks.size, index => {
-    mark = references.marks[index]
+  List<ReferenceOutcome>.filled_by(references.size, index => {
+    mark = references[index]
     if pairs.of_references[index] is some(partner) {
-      return :paired(partner, fit(mark, predictions.marks[partner], tolerance))
+      return :paired(partner, fit(mark, predictions[partner], tolerance))
     }
 
     if mark.is_excusable { return :ignored }
     other = absorber(
       mark,
       neighbors.of_references[index],
-      predictions.marks,
+      predictions,
       pairs.of_predictions,
-      references.marks,
+      references,
       tolerance,
     )
     if other is some(prediction) { :merged(prediction) } else { :missed }
@@ -69,49 +68,49 @@ pub fn of_references(
 }
 
 pub fn of_predictions(
-  references: Side,
-  predictions: Side,
+  references: [Mark],
+  predictions: [Mark],
   neighbors: Neighbors,
   pairs: Pairing,
   tolerance: Int,
 ) -> List<PredictionOutcome> {
-  require pairs.of_predictions.size == predictions.marks.size
-  proved require neighbors.are_of(references.marks, predictions.marks)
-  claim result.size == predictions.marks.size
+  require pairs.of_predictions.size == predictions.size
+  proved require neighbors.are_of(references, predictions)
+  claim result.size == predictions.size
   claim every j, outcome in result {
     match outcome {
       :paired(i, how) => pairs.of_predictions[j] == i
-        and i < references.marks.size
-        and how == fit(references.marks[i], predictions.marks[j], tolerance)
-      else => pairs.of_predictions[j] is none
-        and (outcome is :ignored) == predictions.marks[j].is_excusable
+        and i < references.size
+        and how == fit(references[i], predictions[j], tolerance)
+      else =>
+        pairs.of_predictions[j] is none and (outcome is :ignored) == predictions[j].is_excusable
     }
   }
 
-  claim every j, mark in predictions.marks {
+  claim every j, mark in predictions {
     if result[j] is :split(_) | :invented {
       is_absorber(
         split_from(result[j]),
-        amounts_beyond(mark, references.marks, pairs.of_references, predictions.marks),
+        amounts_beyond(mark, references, pairs.of_references, predictions),
         max(mark.end - mark.start, 0),
         tolerance,
       )
     }
   }
 
-  List<PredictionOutcome>.filled_by(predictions.marks.size, index => {
-    mark = predictions.marks[index]
+  List<PredictionOutcome>.filled_by(predictions.size, index => {
+    mark = predictions[index]
     if pairs.of_predictions[index] is some(partner) {
-      return :paired(partner, fit(references.marks[partner], mark, tolerance))
+      return :paired(partner, fit(references[partner], mark, tolerance))
     }
 
     if mark.is_excusable { return :ignored }
     other = absorber(
       mark,
       neighbors.of_predictions[index],
-      references.marks,
+      references,
       pairs.of_references,
-      predictions.marks,
+      predictions,
       tolerance,
     )
     if other is some(reference) { :split(reference) } else { :invented }

@@ -54,6 +54,17 @@ pub spec fn Marked.swapped(self) -> Marked {
   }
 }
 
+pub proof fn labels_and_edges_are_the_same(marked: Marked) {
+  spec input = marked.input
+
+  claim marked.references.map(mark => mark.label) == input.references.map(span => span.label)
+  claim marked.references.map(mark => mark.start) == input.starts_once_cut(input.references)
+  claim marked.references.map(mark => mark.end) == input.ends_once_cut(input.references)
+  claim marked.predictions.map(mark => mark.label) == input.predictions.map(span => span.label)
+  claim marked.predictions.map(mark => mark.start) == input.starts_once_cut(input.predictions)
+  claim marked.predictions.map(mark => mark.end) == input.ends_once_cut(input.predictions)
+}
+
 proof fn pair_measures_the_same(marked: Marked, i: Int, j: Int) {
   require 0 <= i < marked.references.size, 0 <= j < marked.predictions.size
 
