@@ -141,7 +141,6 @@ fn Tally.record_shortfalls(
   claim has_shortfalls_of(self, labels, short) and @differs_only_in_shortfalls(old self)
 
   for index, outcome in outcomes {
-    invariant are_in_use(@by_label)
     invariant have_totals(@by_label.values(), @counts, @starts, @ends, @below_share)
     invariant @differs_only_in_shortfalls(old self)
     invariant @below_share == short[..index].count(is_short => is_short)

@@ -195,7 +195,6 @@ pub fn add_all(edit rows: Rows, others: Rows) {
   }
 
   for at in 0..others.size {
-    invariant are_in_use(rows)
     invariant every column: Column {
       column_total(rows.values(), column)
         == column_total((old rows).values(), column) + column_total(others.values()[..at], column)
