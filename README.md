@@ -105,7 +105,7 @@ Lengths leave out the ignored regions, and are compared exactly. A range that's 
 
 A shift within the tolerance counts too. There's a habit when the early and late counts differ by more than twice the square root of their sum, as with 5 to 0 or 61 to 39. That says which way the errors lean, so look at `exact` to see how common they are.
 
-A habit speaks only of the measured pairs. It can still mislead where ranges nest, or edges are off by about half a range.
+A habit speaks only of the measured pairs. It can still mislead where ranges nest, or edges are off by about half a range. A habit or a mean shift can also point the wrong way for a program that both repeats and misses ranges that are end to end. That's because a pair that barely overlaps is still measured if it has no rival, so a repeat can be measured against a missed neighbor. In a trial with ranges of 100, and edges that were 1 late on average, missing 20% and repeating 30% gave `late`, but a mean near -1.8. Missing 30% and repeating all the rest gave `early`.
 
 ## Results that may surprise you
 - Pairing goes by overlap, before labels and never by share. So a long prediction can take a good one's hit: at a least share of 50, the reference 0..100 goes to 0..1000, which earns nothing, and 0..99 is `invented`.

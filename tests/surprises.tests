@@ -1,6 +1,6 @@
 // The results that README.md warns of.
 import stretches { Confusion, Region, Shifts, Span, compare }
-import ./helpers { span, total_of }
+import ./helpers { span, times, total_of }
 
 test "a long prediction can take a good one's hit" {
   expect compare([span(0, 100)], [span(0, 99)], least_share: 50).tally.lenient().hits == 1
@@ -37,4 +37,14 @@ test "a repeat that grazes a reference that wasn't found is measured against it"
   expect report.references == [:paired(0, :correct), :paired(1, :loose_edges)]
   expect report.tally.starts == Shifts { early: 1, total: -99 }
   expect report.tally.ends == report.tally.starts
+}
+
+test "so a late program that both repeats and misses can get an early mean, or an early habit" {
+  references = [span(0, 100), span(100, 200)]
+  both_found = compare(references, [span(1, 101), span(101, 201)], tolerance: 1).tally
+  one_repeated = compare(references, [span(0, 100), span(2, 102)], tolerance: 1).tally
+
+  seldom = total_of([times(9, both_found), one_repeated])
+  expect seldom.starts.habit() == :late and seldom.starts.mean() == -4.0
+  expect times(5, one_repeated).starts.habit() == :early
 }
