@@ -1,38 +1,91 @@
 # stretches
-Scores a program that marks labeled ranges, such as names in text, speech in audio or faults in sensor data, against a hand-checked reference. It tells wrong labels and loose edges from splits, merges, misses and inventions.
+This Stet package measures how well a program marks labeled ranges, such as names in text, speech in audio or faults in sensor data. You give it the ranges that your program found, which are the *predictions*, and the hand-checked ones that it should have found, which are the *references*.
 
-Add it to a Stet project with `stet add PATH/TO/THIS/FOLDER eval/stretches`, and then:
+It pairs them up, and tells you the *precision*, which is the share of the predictions that were right, and the *recall*, which is the share of the references that were found. F1 combines the two. The *strict* scores need both the label and the edges to be right, and the *lenient* ones forgive loose edges. It also tells you what kind of mistake each of the others was, which labels get confused, and whether your program has a habit of starting or ending early or late.
+
+## Scoring a program
+Make a project, or use one that you have, and add this folder to it:
+
+```sh
+stet new scoring tool empty
+cd scoring
+stet add PATH/TO/THIS/FOLDER eval/stretches
+```
+
+Call `compare` once for each document, add up the tallies that it returns, and print their `summary`. To try that, put this in src/main.stet:
 
 ```stet
-import eval/stretches { Region, Span, Tally }
+import eval/stretches { Span, Tally }
 
 fn main() {
   references = [
     Span { start: 0, end: 10, label: "person" },
     Span { start: 20, end: 30, label: "place" },
+    Span { start: 40, end: 50, label: "person" },
+    Span { start: 60, end: 70, label: "place" },
   ]
 
   predictions = [
     Span { start: 1, end: 10, label: "person" },
     Span { start: 20, end: 35, label: "place" },
-    Span { start: 52, end: 58, label: "place" },
+    Span { start: 40, end: 50, label: "place" },
   ]
 
-  unchecked = [Region { start: 50, end: 60 }]
-  report = stretches.compare(references, predictions, tolerance: 1, ignore: unchecked)
-  Console.print("{report.predictions}")  // [paired(0, correct), paired(1, loose_edges), ignored]
+  report = stretches.compare(references, predictions, tolerance: 1)
+  Console.print("{report.references}\n")
 
   var total = Tally()
   total.add(report.tally)  // Do this for each document.
-  if total.strict().recall() is some(recall) { Console.print("{recall}") }  // 0.5
   Console.print(stretches.summary(total))
 }
 ```
 
-demo/main.stet is a longer example, which lists a name tagger's mistakes. demo/expected.txt is what it prints.
+Then `stet run` prints:
+
+```text
+[paired(0, correct), paired(1, loose_edges), paired(2, wrong_label), missed]
+
+Scoring  Precision  Recall     F1
+strict       0.333   0.250  0.286
+lenient      0.667   0.500  0.571
+
+Category               References  Predictions
+correct                         1            1
+loose edges                     1            1
+wrong label                     1            1
+wrong label and edges           0            0
+merged                          0
+missed                          1
+split                                        0
+invented                                     0
+ignored                         0            0
+
+Edge   Early  Exact  Late  Mean shift  Habit
+start      0      1     1        0.50  none
+end        0      1     1        2.50  none
+
+Label   Taken for  Times
+person  place          1
+
+Label          References  Predictions  Strict P  Strict R  Strict F1  Lenient P  Lenient R  Lenient F1
+person                  2            1     1.000     0.500      0.667      1.000      0.500       0.667
+place                   2            2     0.000     0.000      0.000      0.500      0.500       0.500
+macro average                              0.500     0.250      0.333      0.750      0.500       0.583
+```
+
+The first line says what became of each reference, and which prediction it was paired with. The first is correct, since its prediction is off by no more than the tolerance. The second's prediction ends 5 late, the third's has the wrong label, and the fourth was missed. So strict recall is 1 in 4, and lenient recall is 2 in 4.
+
+Your code can read each of these numbers too, as in `total.strict().recall()`. demo/main.stet is a longer example, which lists a name tagger's mistakes and ignores a region that nobody checked. demo/expected.txt is what it prints.
+
+## What you can rely on
+The compiler proves, for every call that returns, that each range gets exactly one outcome, and that the outcomes, counts, confusions, edge shifts and overall scores follow from the pairs by the rules below. It also proves that a lenient score is never below the strict one, and that totals come from summed counts.
+
+The search for the pairs isn't proved, but its answer is checked on every call: no range is in two pairs, and no other pairing has a greater total overlap.
+
+Some things are only tested. They include how ties are broken, that the order of your ranges doesn't matter, the formulas for each label's scores and their average, the mean shifts, the printed summary, and that `compare` finishes without a panic. [The last section](#whats-proved) has the full lists, and those before it give the exact rules and warnings.
 
 ## What goes in
-A `Span` runs from `start` up to but not including `end`. Positions are any Ints, in a unit of your choice, so turn seconds into milliseconds or samples. Spans may be in any order, and may overlap or nest. Labels have to match exactly, including their case. The tolerance, the ignored regions, the layers and the least share can be left out.
+A `Span` runs from `start` up to but not including `end`. Positions are any Ints, in a unit of your choice, so turn seconds into milliseconds or samples. A single point needs a length of one. Spans may be in any order, and may overlap or nest. Labels have to match exactly, including their case. The tolerance, the ignored regions, the layers and the least share can be left out.
 
 `compare` fails with `InvalidInput` for a negative tolerance, a span that doesn't end after it starts, a region that ends before it starts, a label that's in two groups, or a least share that isn't from 0 to 100.
 
@@ -53,7 +106,7 @@ Ranges that overlap in the same layer are paired one to one, whatever their labe
 | `missed` | Any other leftover reference. |
 | `invented` | Any other leftover prediction. |
 
-`other` is an index into the other list. For a merge or a split, the part of the leftover that `other` covers beyond its own partner has to be longer than the tolerance, or be the whole leftover. So a name isn't `merged` just for being nested in one that was found, and a prediction isn't `split` just for repeating one that was paired.
+`other` is an index into the other list. Only the leftovers of a merge or a split are called that, so a range that's cut in two is usually one pair with loose edges and one `split`. For a merge or a split, the part of the leftover that `other` covers beyond its own partner has to be longer than the tolerance, or be the whole leftover. So a name isn't `merged` just for being nested in one that was found, and a prediction isn't `split` just for repeating one that was paired.
 
 Ignored regions are cut out before anything is measured, so they add nothing to an overlap, to the distance between two edges, or to how far a range sticks out of another region. A range that's wholly inside one is always `ignored`.
 
@@ -108,7 +161,7 @@ A shift within the tolerance counts too. There's a habit when the early and late
 A habit speaks only of the measured pairs. It can still mislead where ranges nest, or edges are off by about half a range. A habit or a mean shift can also point the wrong way for a program that both repeats and misses ranges that are end to end. That's because a pair that barely overlaps is still measured if it has no rival, so a repeat can be measured against a missed neighbor. In a trial with ranges of 100, and edges that were 1 late on average, missing 20% and repeating 30% gave `late`, but a mean near -1.8. Missing 30% and repeating all the rest gave `early`.
 
 ## Results that may surprise you
-- Pairing goes by overlap, before labels and never by share. So a long prediction can take a good one's hit: at a least share of 50, the reference 0..100 goes to 0..1000, which earns nothing, and 0..99 is `invented`.
+- Pairing goes by overlap, before labels and never by share. So a long prediction can take a good one's hit: at a least share of 50, the reference 0..100 goes to 0..1000, which earns nothing, and 0..99 is `invented`. Overlap even outranks a correct pair: at a tolerance of 1, the reference 0..10 goes to a wrongly labeled 0..1000, and a rightly labeled 0..9 is `invented`.
 - For the same reason, a delay within the tolerance can confuse the labels of short ranges. If they're 20 long and end to end, a prediction that's 15 late mostly overlaps the next one, and can be paired with it even at a tolerance of 20.
 - A graze that's longer than the tolerance is a merge or a split. With no tolerance and the references 0..100 and 100..1000, the prediction 0..101 makes the second `merged`, and not `missed`.
 - A tie between wrong labels may blame the same one every time. If each cat is predicted as both ann and bob, with the same edges, the confusions may only ever name ann.

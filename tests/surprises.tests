@@ -8,6 +8,11 @@ test "a long prediction can take a good one's hit" {
   expect report.predictions[0] == :invented and report.tally.lenient().hits == 0
 }
 
+test "overlap even outranks a correct pair" {
+  report = compare([span(0, 10)], [span(0, 9), span(0, 1000, "b")], tolerance: 1)
+  expect report.predictions == [:invented, :paired(0, :wrong_label_and_edges)]
+}
+
 test "a delay within the tolerance can confuse the labels of short ranges" {
   references = [span(0, 100), span(100, 120, "b"), span(120, 140, "c"), span(140, 240, "d")]
   delayed = references.map(each => span(each.start + 15, each.end + 15, each.label))
